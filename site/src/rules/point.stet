@@ -1,0 +1,36 @@
+import ./units { cm }
+
+// A position or a velocity. x runs up the street, and y runs across it from left to right.
+pub data Point { x: Int = 0, y: Int = 0 }
+
+pub fn Point.from_cm(x: Int, y: Int) -> Point { Point { x: x * cm, y: y * cm } }
+
+pub fn Point.plus(self, other: Point) -> Point { Point { x: @x + other.x, y: @y + other.y } }
+pub fn Point.minus(self, other: Point) -> Point { Point { x: @x - other.x, y: @y - other.y } }
+pub fn Point.dot(self, other: Point) -> Int { @x * other.x + @y * other.y }
+pub fn Point.is_zero(self) -> Bool { @x == 0 and @y == 0 }
+pub fn Point.length(self) -> Int { @dot(self).isqrt() }
+
+pub fn Point.scaled(self, numerator: Int, denominator: Int) -> Point {
+  Point { x: @x * numerator / denominator, y: @y * numerator / denominator }
+}
+
+// Zero has no direction, so it stays zero.
+pub fn Point.with_length(self, length: Int) -> Point {
+  if @is_zero() { self } else { @scaled(length, @length()) }
+}
+
+pub fn Point.limited_to(self, length: Int) -> Point {
+  if @length() <= length { self } else { @with_length(length) }
+}
+
+pub fn Point.is_within(self, distance: Int, other: Point) -> Bool {
+  gap = other.minus(self)
+  gap.dot(gap) <= distance * distance
+}
+
+expect Point { x: 30, y: -40 }.with_length(10) == Point { x: 6, y: -8 }
+expect Point {}.with_length(10) == Point {}
+expect Point { x: 3, y: 4 }.limited_to(10) == Point { x: 3, y: 4 }
+expect Point { x: 1, y: 1 }.is_within(5, Point { x: 4, y: 5 })
+expect not Point { x: 1, y: 1 }.is_within(5, Point { x: 4, y: 6 })

@@ -1,0 +1,125 @@
+// One attempt at goal, from the kickoff until the ball is scored, put wide or won.
+import ./ball { Ball, ball_radius }
+import ./defender { BallPath, Child, Defender, visible_path }
+import ./goal { Goal, goal_line }
+import ./ground { Block, Surface }
+import ./player { Intent, Player, foot_reach }
+import ./point { Point }
+import ./traffic { Timetable, Traffic }
+
+// What a game starts from.
+pub data Layout { blocks: List<Block>, goal: Goal, timetable: Timetable, defenders: List<Defender> }
+
+pub type Outcome = goal | wide | tackled(by: Child)
+
+// What happened in one tick.
+pub data Events {
+  is_step: Bool = false,
+  is_touch: Bool = false,
+  bounce: Surface? = none,
+  outcome: Outcome? = none,
+}
+
+// Only `advance` changes a game, so its claims cover all that can happen to one.
+pub type Game {
+  pub readonly blocks: List<Block>,
+  pub readonly goal: Goal,
+  pub readonly timetable: Timetable,
+  pub readonly defenders: List<Defender>,
+  pub readonly player: Player = Player { position: Point.from_cm(180, 500) },
+  pub readonly ball: Ball = Ball { position: Point.from_cm(260, 500) },
+  pub readonly tick: Int = 0,
+  pub readonly outcome: Outcome? = none,
+}
+
+pub fn Game.new(layout: Layout) -> Game {
+  Game {
+    blocks: layout.blocks + layout.goal.markers(),
+    goal: layout.goal,
+    timetable: layout.timetable,
+    defenders: layout.defenders,
+  }
+}
+
+pub fn Game.traffic(self) -> Traffic { @timetable.traffic(@tick) }
+pub fn Game.is_paused(self) -> Bool { @traffic() is :cart(_) }
+
+// This one path is both drawn on the street and chased by the defenders.
+pub fn Game.path(self) -> BallPath { visible_path(@ball, @blocks) }
+
+pub fn Game.advance(edit self, intent: Intent) -> Events {
+  spec before = old self
+  spec is_live = before.outcome is none
+  spec untouched = before.ball.roll(before.blocks).ball
+
+  // During a pause no child moves or touches the ball, and the ball keeps rolling.
+  claim if is_live and before.is_paused() {
+    @player == before.player
+      and @defenders == before.defenders
+      and @ball == untouched
+      and not result.is_touch
+      and @outcome is not some(:tackled(_))
+  }
+
+  // The ball only changes course for a child when a foot comes forward within reach of it.
+  claim if is_live and @ball != untouched {
+    @player.front_foot != before.player.front_foot
+      and @player.foot().is_within(foot_reach, before.ball.position)
+  }
+
+  // At any other time, every defender chases the path that was on show.
+  claim @defenders.size == before.defenders.size
+  claim if is_live and not before.is_paused() {
+    every i in 0..@defenders.size { @defenders[i] == before.defenders[i].chasing(before.path()) }
+  }
+
+  // A goal is reported exactly when the whole ball crosses the line between the markers.
+  claim (result.outcome == some(:goal)) == (is_live and scores(before.ball, @ball, before.goal))
+
+  // It counts once, since that ends the game, and nothing happens in a game that has ended.
+  claim if is_live {
+    @outcome == result.outcome
+  } else {
+    identical(self, before) and result == Events {}
+  }
+
+  var events = Events {}
+  if @outcome is not none { return events }
+  may_play = not @is_paused()
+  if may_play { events = @move_children(intent) }
+
+  from = @ball.position
+  roll = @ball.roll(@blocks)
+  @ball = roll.ball
+  @tick += 1
+  @outcome = match @goal.crossing(from, @ball.position) {
+    some(:between) => :goal
+    some(:outside) => :wide
+    none => if may_play { @tackle() } else { none }
+  }
+
+  Events { ..events, bounce: roll.bounce, outcome: @outcome }
+}
+
+spec fn scores(from: Ball, to: Ball, goal: Goal) -> Bool {
+  from.position.x <= goal_line + ball_radius < to.position.x
+    and min(from.position.y, to.position.y) >= goal.left + ball_radius
+    and max(from.position.y, to.position.y) <= goal.right - ball_radius
+}
+
+fn Game.move_children(edit self, intent: Intent) -> Events {
+  path = @path()
+  @defenders = @defenders.map(defender => defender.chasing(path))
+
+  last_foot = @player.front_foot
+  @player = @player.moved(intent, @ball)
+  if @player.front_foot == last_foot { return Events {} }
+  velocity = @player.touch(intent, @ball) else return Events { is_step: true }
+  @ball.velocity = velocity
+  Events { is_step: true, is_touch: true }
+}
+
+fn Game.tackle(self) -> Outcome? {
+  tackler = try @defenders.first_where(defender => defender.can_tackle(@ball))
+  :tackled(tackler.child)
+}

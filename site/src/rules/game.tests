@@ -1,0 +1,74 @@
+import ./ball { top_ball_speed }
+import ./player { jog_speed, sprint_speed }
+import ./units { cm }
+
+pub const hard_kick = Intent.kick(Point { x: top_ball_speed })
+
+pub const empty_street = Layout {
+  blocks: [],
+  goal: Goal { left: 400 * cm, right: 600 * cm },
+  timetable: Timetable { first: 9000, gap: 100 },
+  defenders: [],
+}
+
+// Dot and Pip stand in line between the ball and the goal.
+pub fn guarded_street(first_cart: u16) -> Layout {
+  Layout {
+    ..empty_street,
+    timetable: Timetable { first: first_cart, gap: 900 },
+    defenders: [Defender(:dot, Point.from_cm(900, 500)), Defender(:pip, Point.from_cm(1200, 500))],
+  }
+}
+
+// Returns every outcome that was reported.
+fn play(edit game: Game, intent: Intent, ticks: Int) -> List<Outcome> {
+  var outcomes = List<Outcome>()
+  for _ in 0..ticks {
+    if game.advance(intent).outcome is some(outcome) { outcomes.push(outcome) }
+  }
+
+  outcomes
+}
+
+test "dribbling up an empty street scores once" {
+  var game = Game(empty_street)
+  expect play(edit game, :run(Point { x: each(jog_speed, sprint_speed) }), 1000) == [:goal]
+}
+
+test "a ball that crosses outside the markers is wide" {
+  var game = Game(Layout { ..empty_street, goal: Goal { left: 100 * cm, right: 300 * cm } })
+  expect play(edit game, :run(Point { x: jog_speed }), 1000) == [:wide]
+}
+
+test "a kick straight at a defender is won" {
+  var game = Game(guarded_street(9000))
+  expect play(edit game, hard_kick, 200) == [:tackled(:dot)]
+}
+
+test "the same kick, just before a cart, rolls through the frozen team" {
+  var game = Game(guarded_street(20))
+  expect play(edit game, hard_kick, 200) == []
+  expect game.ball.position.x > 1900 * cm
+}
+
+test "a kick that's asked for during a pause waits until the cart has gone" {
+  var game = Game(guarded_street(0))
+  _ = play(edit game, hard_kick, 190)
+  expect game.ball == Ball { position: Point.from_cm(260, 500) }
+  _ = play(edit game, hard_kick, 15)
+  expect game.ball.velocity.x > 0
+}
+
+fn loosest_gap(speed: Int) -> Int {
+  var game = Game(empty_street), gap = 0
+  while game.advance(:run(Point { x: speed })).outcome is none {
+    gap = max(gap, game.ball.position.x - game.player.position.x)
+  }
+
+  gap
+}
+
+test "the faster the dribble, the further the ball gets from the child" {
+  expect loosest_gap(jog_speed) > loosest_gap(jog_speed / 2) + 15 * cm
+  expect loosest_gap(sprint_speed) > loosest_gap(jog_speed) + 75 * cm
+}

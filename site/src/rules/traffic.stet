@@ -1,0 +1,27 @@
+// Handcarts come on a timetable, so that a touch can be timed for one.
+
+// How long a cart takes to cross the street.
+pub const pause_ticks = 190
+
+// The ticks of play before the first cart, and between one cart leaving and the next entering.
+pub data Timetable { first: u16, gap: u16 }
+
+pub type Traffic = clear(ticks_to_cart: Int) | cart(ticks_in_street: Int)
+
+pub fn Timetable.traffic(self, tick: Int) -> Traffic {
+  if tick < @first { return :clear(@first - tick) }
+  since_entry = (tick - @first) % @period()
+  if since_entry < pause_ticks { :cart(since_entry) } else { :clear(@period() - since_entry) }
+}
+
+// How many carts have come and gone.
+pub fn Timetable.carts_gone(self, tick: Int) -> Int { max(0, tick - @first + @gap) / @period() }
+
+fn Timetable.period(self) -> Int { pause_ticks + Int(@gap) }
+
+test "a cart enters, crosses, and is followed by the next" {
+  timetable = Timetable { first: 100, gap: 50 }
+  expect [0, 99, 100, 289, 290, 339, 340].map(tick => timetable.traffic(tick))
+    == [:clear(100), :clear(1), :cart(0), :cart(189), :clear(50), :clear(1), :cart(0)]
+  expect [0, 289, 290, 529, 530].map(tick => timetable.carts_gone(tick)) == [0, 0, 1, 1, 2]
+}

@@ -1,24 +1,6 @@
-import ./ball { top_ball_speed }
+import ./fixtures { empty_street, guarded_street, hard_kick }
 import ./player { jog_speed, sprint_speed }
 import ./units { cm }
-
-pub const hard_kick = Intent.kick(Point { x: top_ball_speed })
-
-pub const empty_street = Layout {
-  blocks: [],
-  goal: Goal { left: 400 * cm, right: 600 * cm },
-  timetable: Timetable { first: 9000, gap: 100 },
-  defenders: [],
-}
-
-// Dot and Pip stand in line between the ball and the goal.
-pub fn guarded_street(first_cart: u16) -> Layout {
-  Layout {
-    ..empty_street,
-    timetable: Timetable { first: first_cart, gap: 900 },
-    defenders: [Defender(:dot, Point.from_cm(900, 500)), Defender(:pip, Point.from_cm(1200, 500))],
-  }
-}
 
 // Returns every outcome that was reported.
 fn play(edit game: Game, intent: Intent, ticks: Int) -> List<Outcome> {

@@ -1,0 +1,39 @@
+// Streets and plays that several files' tests share.
+import ./ball { top_ball_speed }
+import ./defender { Defender }
+import ./game { Game, Layout }
+import ./goal { Goal }
+import ./player { Intent }
+import ./point { Point }
+import ./recording { Recording }
+import ./traffic { Timetable }
+import ./units { cm }
+
+pub const hard_kick = Intent.kick(Point { x: top_ball_speed })
+
+pub const empty_street = Layout {
+  blocks: [],
+  goal: Goal { left: 400 * cm, right: 600 * cm },
+  timetable: Timetable { first: 9000, gap: 100 },
+  defenders: [],
+}
+
+// Dot and Pip stand in line between the ball and the goal.
+pub fn guarded_street(first_cart: u16) -> Layout {
+  Layout {
+    ..empty_street,
+    timetable: Timetable { first: first_cart, gap: 900 },
+    defenders: [Defender(:dot, Point.from_cm(900, 500)), Defender(:pip, Point.from_cm(1200, 500))],
+  }
+}
+
+// Plays each intent in turn, for its number of ticks.
+pub fn record(layout: Layout, moves: [(Int, Intent)]) -> (Game, Recording) {
+  var game = Game(layout)
+  var recording = Recording(game)
+  for (ticks, intent) in moves {
+    for _ in 0..ticks { _ = recording.play(edit game, intent) }
+  }
+
+  (game, recording)
+}

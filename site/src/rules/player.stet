@@ -99,7 +99,8 @@ fn Player.nudge(self, steering: Point) -> Point {
 }
 
 fn nudge_speed(running_speed: Int) -> Int {
-  cm_per_second(100) + running_speed + running_speed * running_speed / (2 * sprint_speed)
+  effort = running_speed * running_speed / sprint_speed
+  cm_per_second(30) + running_speed + running_speed * effort / (2 * sprint_speed)
 }
 
 // At a higher speed the ball runs away from the child at least as fast, and feet come no oftener.

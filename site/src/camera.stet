@@ -1,0 +1,56 @@
+// Maps the street to the screen. The street runs to the right on a wide screen, and up a tall one.
+import ./rules/ground { street_length, street_width }
+import ./vector { Vector, length_in_cm }
+
+pub const street_size = Vector(length_in_cm(street_length), length_in_cm(street_width))
+
+// How much shows beyond each end of the street, in centimeters.
+const end_margin = 70.0
+
+// `scale` is in pixels to a centimeter, and `origin` is where the street's corner is on the screen.
+pub data Camera { scale: F64 = 1.0, origin: Vector = Vector {}, is_upright: Bool = false }
+
+// Shows the whole street, above a panel that covers the bottom of the screen.
+pub fn Camera.overview(screen: Vector, panel_height: F64) -> Camera {
+  is_upright = screen.y > screen.x
+  room = Vector(screen.x, max(screen.y - panel_height, screen.y / 3.0))
+  (along, across) = if is_upright { (room.y, room.x) } else { (room.x, room.y) }
+  scale = min(along / (street_size.x + 2.0 * end_margin), across / (street_size.y * 1.2))
+  Camera { scale, is_upright }.showing(street_size / 2.0, at: room / 2.0)
+}
+
+// Fills the screen with the street's width, and keeps most of the view ahead of `x`.
+pub fn Camera.following(screen: Vector, x: F64) -> Camera {
+  is_upright = screen.y > screen.x
+  scale = min(screen.x, screen.y) / (street_size.y * if is_upright { 1.16 } else { 1.45 })
+  in_view = max(screen.x, screen.y) / scale
+  slack = max(0.0, (street_size.x - in_view) / 2.0 + end_margin)
+  shift = (x + in_view * 0.17 - street_size.x / 2.0).clamp(-slack, slack)
+  Camera { scale, is_upright }.showing(street_size / 2.0 + Vector(shift, 0.0), at: screen / 2.0)
+}
+
+fn Camera.showing(self, place: Vector, at: Vector) -> Camera {
+  Camera { ..self, origin: at - @turned(place) * @scale }
+}
+
+pub fn Camera.eased_toward(self, target: Camera, amount: F64) -> Camera {
+  if @is_upright != target.is_upright { return target }
+  Camera {
+    ..self,
+    scale: @scale + (target.scale - @scale) * amount,
+    origin: @origin + (target.origin - @origin) * amount,
+  }
+}
+
+// A direction in the street, as it points on the screen.
+pub fn Camera.turned(self, direction: Vector) -> Vector {
+  if @is_upright { Vector(direction.y, -direction.x) } else { direction }
+}
+
+// A direction on the screen, as it points in the street.
+pub fn Camera.unturned(self, direction: Vector) -> Vector {
+  if @is_upright { Vector(-direction.y, direction.x) } else { direction }
+}
+
+pub fn Camera.to_screen(self, place: Vector) -> Vector { @origin + @turned(place) * @scale }
+pub fn Camera.to_street(self, pixel: Vector) -> Vector { @unturned(pixel - @origin) / @scale }

@@ -1,0 +1,41 @@
+// The parts of a street that never move. There are thousands of cobbles, so they're painted once,
+// on a canvas of their own.
+import browser
+import random
+import ../camera { Camera, street_size }
+import ../rules/streets { streets }
+import ../vector { Vector }
+import ./pen { Pen }
+import ./road
+
+// How far the picture goes beyond the street, in centimeters.
+const margin = Vector(500.0, 560.0)
+const full_size = street_size + margin * 2.0
+
+pub type Backdrop { pub readonly street_index: Int, canvas: HTMLCanvasElement }
+
+pub fn Backdrop.paint(street_index: Int) -> Backdrop? {
+  scale = if window.device_pixel_ratio > 1.0 { 0.95 } else { 0.7 }
+  canvas = try document.create_element("canvas").as<HTMLCanvasElement>()
+  canvas.width = (full_size.x * scale).to_int_clamped()
+  canvas.height = (full_size.y * scale).to_int_clamped()
+  pen = Pen {
+    context: try canvas.get_context("2d"),
+    camera: Camera { scale, origin: margin * scale },
+  }
+
+  pen.look_through_camera(1.0)
+
+  street = streets[street_index]
+  var rng = random.new(street_index)
+  road.draw_cobbles(pen, -margin, street_size + margin, edit rng)
+  for block in street.layout.blocks { road.draw_block(pen, block, edit rng) }
+  road.draw_goal_line(pen, street.layout.goal)
+  for marker in street.layout.goal.markers() { road.draw_block(pen, marker, edit rng) }
+  Backdrop { street_index, canvas }
+}
+
+pub fn Backdrop.draw(self, pen: Pen) {
+  pen.flood("#4a3b3c")
+  pen.context.draw_image(@canvas, -margin.x, -margin.y, full_size.x, full_size.y)
+}

@@ -5,6 +5,7 @@ import random
 import ../camera { Camera, street_size }
 import ../rules/streets { streets }
 import ../vector { Vector }
+import ./houses
 import ./pen { Pen }
 import ./road
 
@@ -30,6 +31,8 @@ pub fn Backdrop.paint(street_index: Int) -> Backdrop? {
   var rng = random.new(street_index)
   road.draw_cobbles(pen, -margin, street_size + margin, edit rng)
   for block in street.layout.blocks { road.draw_block(pen, block, edit rng) }
+  houses.draw_houses(pen, street, edit rng)
+  houses.draw_rails(pen, street)
   road.draw_goal_line(pen, street.layout.goal)
   for marker in street.layout.goal.markers() { road.draw_block(pen, marker, edit rng) }
   Backdrop { street_index, canvas }

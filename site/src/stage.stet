@@ -3,16 +3,22 @@ import browser
 import ./camera { Camera }
 import ./draw/backdrop { Backdrop }
 import ./draw/pen { Pen }
+import ./draw/scene
+import ./rules/game { Game }
+import ./rules/streets { streets }
 import ./vector { Vector }
 
 fn animate(canvas: HTMLCanvasElement) {
   context = canvas.get_context("2d") else return
   backdrop = Backdrop.paint(0) else return
+  game = Game(streets[0].layout)
   loop {
     _ = await Window.next_frame()
     pen = Pen { context, camera: Camera.overview(fit_to_screen(canvas), 0.0) }
     pen.look_through_camera(pixel_ratio())
     backdrop.draw(pen)
+    scene.draw_game(pen, game)
+    scene.draw_names(pen, game)
   }
 }
 

@@ -30,3 +30,69 @@ h1 { flex: 1; margin: 0; font-size: clamp(1rem, 2.2vw, 1.5rem); font-weight: 700
 
 .stage { position: relative; overflow: hidden }
 canvas { display: block; width: 100%; height: 100%; touch-action: none; user-select: none; outline: none }
+.tools { display: flex }
+
+/* Over the street, during play. */
+.sign, .touches {
+  position: absolute;
+  top: 0.75rem;
+  margin: 0;
+  padding: 0.3rem 1rem;
+  border: 3px solid var(--ink);
+  border-radius: 0.6rem;
+  background: var(--paper);
+  box-shadow: 0 3px 0 rgb(40 24 40 / 0.35);
+  font: 700 1rem/1.9rem var(--font-heading);
+  font-variant-numeric: lining-nums tabular-nums;
+  white-space: nowrap;
+  pointer-events: none;
+}
+
+.sign { left: 50%; translate: -50%; min-width: 11.5em; font-size: 1.35rem; text-align: center }
+.sign.soon { background: var(--gold) }
+.sign.frozen { background: var(--frost) }
+.touches { right: 0.75rem }
+
+/* Under the street, between attempts. */
+.panel {
+  position: absolute;
+  inset: auto 0 0;
+  display: flex;
+  align-items: center;
+  gap: 0.6rem 2.25rem;
+  max-height: 66%;
+  overflow-y: auto;
+  padding: 1rem max(1.25rem, 50% - 42rem);
+  border-top: 3px solid var(--ink);
+  background: var(--paper);
+}
+
+.panel > :first-child { flex: 1; display: grid; gap: 0.45rem }
+.panel h2 { margin: 0; font-size: 1.5rem; font-weight: 700 }
+.panel p { margin: 0 }
+
+.controls { display: grid; grid-template-columns: auto 1fr; gap: 0.35rem 0.75rem; max-width: 24rem; margin: 0; font-size: 0.85rem }
+.controls dt { color: inherit; font-weight: 700 }
+.controls dd { margin: 0 }
+.for-touch { display: none }
+
+@media (pointer: coarse) {
+  .for-keys { display: none }
+  .for-touch { display: grid }
+}
+
+@media (max-width: 860px) and (orientation: portrait) {
+  .game > header { flex-wrap: wrap; gap: 0 0.25rem; padding: 0.1rem 0.6rem }
+  .panel { flex-direction: column; align-items: stretch; padding: 0.7rem 0.9rem }
+  .panel h2 { font-size: 1.2rem }
+  .sign, .touches { top: 0.4rem; padding: 0 0.6rem; font-size: 0.95rem }
+  .sign { left: 0.75rem; translate: none }
+}
+
+@media (max-height: 480px) {
+  .game > header { padding-block: 0 }
+  .panel { align-items: start; column-gap: 1rem; padding-block: 0.5rem; font-size: 0.8rem }
+  .panel h2 { font-size: 1.05rem }
+  .controls { max-width: 15rem; font-size: 0.75rem }
+  .sign, .touches { top: 0.25rem; padding-block: 0; font-size: 0.95rem }
+}

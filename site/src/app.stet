@@ -1,8 +1,87 @@
+// The page's frame, and its keys.
+import icons { Icon }
+import widgets/shortcuts
+import widgets/tooltips
+import ./hud { Hud }
+import ./panels { Panel }
+import ./session
 import ./stage { Stage }
+import ./steering
+
+type Shortcut = start_over | take_break
+
+const commands = [
+  shortcuts.Command { id: Shortcut.start_over, label: "Start over", keys: "r" },
+  shortcuts.Command { id: Shortcut.take_break, label: "Take a break", keys: "escape" },
+]
+
+var listener = shortcuts.Listener()
+
+fn run(shortcut: Shortcut) {
+  match shortcut {
+    :start_over => session.choose_street(session.street_index)
+    :take_break => session.take_break()
+  }
+}
+
+fn press_key(event: KeyEvent) {
+  if @listener.press(event, commands) is some(shortcut) { run(shortcut) }
+  if event.ctrl or event.meta or event.alt { return }
+  steering.hold_key(event.code)
+
+  // A key that's still down from the last attempt repeats, and mustn't start the next one.
+  is_fresh_move = steering.is_direction_key(event.code) and not event.repeat
+  if is_fresh_move and session.phase is :ready | :on_break { session.play() }
+}
+
+// A key that's let go in another window is never reported, so this lets go of them all.
+task break_on_leaving {
+  loop {
+    await Window.wait_for(["blur", "visibilitychange"])
+    steering.release_all()
+    session.take_break()
+  }
+}
 
 view Page() {
-  <main class="game light">
-    <header><h1>"Hold On for the Handcart"</h1></header>
-    <div class="stage"><Stage/></div>
+  <main
+    class="game light"
+    on.keydown={press_key(event)}
+    on.keyup={steering.release_key(event.code)}
+  >
+    <header>
+      <h1>"Hold On for the Handcart"</h1>
+      <Tools/>
+    </header>
+    <div class="stage">
+      <Stage/>
+      if session.phase == :playing { <Hud/> }
+      <Panel/>
+    </div>
+    <tooltips.Tooltips/>
   </main>
+}
+
+view Tools() {
+  <div class="tools">
+    <button
+      class="ghost icon"
+      aria-label="Start over"
+      data-tip="Start over"
+      data-tip-keys="R"
+      on.click={run(:start_over)}
+    >
+      <Icon name={icons.rotate_ccw}/>
+    </button>
+    <button
+      class="ghost icon"
+      aria-label="Take a break"
+      data-tip="Take a break"
+      data-tip-keys="Esc"
+      disabled={session.phase != :playing}
+      on.click={run(:take_break)}
+    >
+      <Icon name={icons.pause}/>
+    </button>
+  </div>
 }

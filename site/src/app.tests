@@ -1,5 +1,73 @@
-import test_tabs { open_tab, role }
+import test_tabs { css, wait }
+import ./playing { canvas, heading, open_game, open_on_phone, sign, touches, verdict }
 
-test "the page shows the street" with test_tabs {
-  expect open_tab("/").is_visible(role(:img, "The street"))
+with test_tabs
+
+test "the clock waits for the kickoff, and then counts down to the cart and through its pause" {
+  tab = open_game()
+  wait(1s)
+  expect heading(tab) == "Pudding Lane"
+  tab.click("Kick off")
+  expect sign(tab) == "Handcart in 3.4 s"
+  wait(3s)
+  expect sign(tab) == "Handcart in 0.4 s"
+  wait(1s)
+  expect sign(tab) == "Hold on! 2.5 s"
+}
+
+test "an arrow key kicks off and dribbles to a goal, with no touches during the pause" {
+  tab = open_game()
+  tab.key_down("right")
+  wait(3500ms)
+  before = touches(tab)
+  wait(2900ms)
+  expect touches(tab) == before and before != "0 touches"
+  expect verdict(tab) == "Goal!"
+}
+
+test "the mouse leads the child, and a ball past the crates is wide" {
+  tab = open_game()
+  tab.click("Kick off")
+  tab.point_at(canvas(), 1090.0, 285.0)
+  wait(7s)
+  tab.point_at(canvas(), 1090.0, 520.0)
+  expect verdict(tab) == "Wide!"
+}
+
+test "standing still loses the ball, and trying again starts afresh" {
+  tab = open_game()
+  tab.click("Kick off")
+  expect verdict(tab) == "Dot got there first"
+  tab.press("enter")
+  expect sign(tab) == "Handcart in 3.4 s"
+}
+
+test "a break stops the clock, and R starts over" {
+  tab = open_game()
+  tab.click("Kick off")
+  wait(1s)
+  tab.press("escape")
+  wait(2s)
+  tab.click("Carry on")
+  expect sign(tab) == "Handcart in 2.4 s"
+  tab.press("r")
+  expect heading(tab) == "Pudding Lane"
+}
+
+test "leaving the tab takes a break, and lets go of the keys" {
+  tab = open_game()
+  tab.key_down("right")
+  tab.hide()
+  tab.show()
+  tab.click("Carry on")
+  wait(1s)
+  expect touches(tab) == "0 touches"
+}
+
+test "on a phone the page fits, and sliding a finger up dribbles up the street" {
+  tab = open_on_phone()
+  expect not tab.overflows_horizontally(css("html"))
+  tab.finger_down(canvas(), 100.0, 200.0)
+  tab.finger_move(canvas(), 100.0, 120.0)
+  expect verdict(tab) == "Goal!"
 }

@@ -1,25 +1,62 @@
-// The canvas, and the loop that paints it.
+// The canvas, and the loop that moves the game on and paints it.
 import browser
 import ./camera { Camera }
 import ./draw/backdrop { Backdrop }
-import ./draw/pen { Pen }
+import ./draw/pen { Pen, chalk }
 import ./draw/scene
-import ./rules/game { Game }
-import ./rules/streets { streets }
-import ./vector { Vector }
+import ./session
+import ./steering { Stick, stick_radius }
+import ./vector { Vector, in_cm }
+
+var camera = Camera {}
 
 fn animate(canvas: HTMLCanvasElement) {
   context = canvas.get_context("2d") else return
-  backdrop = Backdrop.paint(0) else return
-  game = Game(streets[0].layout)
+  var backdrop: Backdrop? = none
+  var last_frame = await Window.next_frame()
+  @camera = wanted_camera(fit_to_screen(canvas))
   loop {
-    _ = await Window.next_frame()
-    pen = Pen { context, camera: Camera.overview(fit_to_screen(canvas), 0.0) }
+    now = await Window.next_frame()
+
+    // After a stall the game slows down, so that it doesn't jump ahead of the player.
+    seconds = min(now - last_frame, 100.0) / 1000.0
+    last_frame = now
+    session.pass_time(seconds, @camera)
+    @camera = @camera.eased_toward(wanted_camera(fit_to_screen(canvas)), 4.0 * seconds)
+
+    if backdrop?.street_index != session.street_index {
+      backdrop = Backdrop.paint(session.street_index)
+    }
+
+    pen = Pen { context, camera: @camera }
     pen.look_through_camera(pixel_ratio())
-    backdrop.draw(pen)
-    scene.draw_game(pen, game)
-    scene.draw_names(pen, game)
+    if backdrop is some(painted) { draw_street(pen, painted) }
   }
+}
+
+fn wanted_camera(screen: Vector) -> Camera {
+  if document.query_selector(".panel") is some(panel) {
+    return Camera.overview(screen, F64(panel.client_height))
+  }
+
+  Camera.following(
+    screen,
+    in_cm(session.game.player.position.plus(session.game.ball.position)).x / 2.0,
+  )
+}
+
+fn draw_street(pen: Pen, backdrop: Backdrop) {
+  backdrop.draw(pen)
+  scene.draw_game(pen, session.game)
+  if session.phase == :ready { scene.draw_names(pen, session.game) }
+  if steering.stick is some(stick) { draw_stick(pen, stick) }
+}
+
+fn draw_stick(pen: Pen, stick: Stick) {
+  pen.faded(0.5, () => {
+    pen.ring(@camera.to_street(stick.origin), pen.pixels(stick_radius), chalk, pen.pixels(2.0))
+    pen.disc(@camera.to_street(stick.tip), pen.pixels(20.0), chalk)
+  })
 }
 
 fn pixel_ratio() -> F64 { min(window.device_pixel_ratio, 2.0) }
@@ -33,6 +70,25 @@ fn fit_to_screen(canvas: HTMLCanvasElement) -> Vector {
   screen
 }
 
+fn press(event: PointerEvent) {
+  if event.button != 0 { return }
+  steering.press_pointer(event)
+  match session.phase {
+    :playing | :over(:goal) => {}
+    :ready | :on_break | :over(_) => session.play()
+  }
+}
+
 pub view Stage() {
-  <canvas role="img" aria-label="The street" on.mount={await animate(element)}></canvas>
+  <canvas
+    id="street"
+    tabindex="-1"
+    role="img"
+    aria-label="The street"
+    on.mount={await animate(element)}
+    on.pointerdown={press(event)}
+    on.pointermove={steering.move_pointer(event)}
+    on.pointerup={steering.lift_pointer(event)}
+    on.pointercancel={steering.lift_pointer(event)}
+  ></canvas>
 }

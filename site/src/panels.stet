@@ -1,0 +1,55 @@
+// The panel under the street, which shows whenever the ball isn't in play.
+import ./session
+
+pub view Panel() {
+  match session.phase {
+    :playing => {}
+    :ready => <Prompt title={session.street.name} detail={session.street.tip} button="Kick off"/>
+    :on_break => <Prompt
+      title="Taking a break"
+      detail="This time even the ball waits."
+      button="Carry on"
+    />
+    :over(:goal) => <Prompt
+      title="Goal!"
+      detail="The whole ball crossed the line."
+      button="Play again"
+    />
+    :over(:wide) => <Prompt
+      title="Wide!"
+      detail="The whole ball has to cross between the two yellow crates."
+      button="Try again"
+    />
+    :over(:tackled(child)) => <Prompt
+      title="{child.title} got there first"
+      detail={session.street.tip}
+      button="Try again"
+    />
+  }
+}
+
+view Prompt(title: Str, detail: Str, button: Str) {
+  <section class="panel">
+    <div>
+      <h2>{title}</h2>
+      <p>{detail}</p>
+      <div class="row">
+        <button class="primary" autofocus on.click={session.play()}>{button}</button>
+      </div>
+    </div>
+    <Controls/>
+  </section>
+}
+
+view Controls() {
+  <dl class="controls for-keys">
+    <dt>"Dribble"</dt>
+    <dd><kbd>"Arrows"</kbd>" or "<kbd>"WASD"</kbd>", or lead with the mouse"</dd>
+    <dt>"Sprint"</dt>
+    <dd><kbd>"Shift"</kbd>", or point further away"</dd>
+  </dl>
+  <dl class="controls for-touch">
+    <dt>"Dribble"</dt>
+    <dd>"Drag anywhere. Further is faster."</dd>
+  </dl>
+}

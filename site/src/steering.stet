@@ -1,0 +1,90 @@
+// Turns the keys, the mouse or a finger into a direction to run in.
+import ./camera { Camera }
+import ./rules/player { jog_speed, sprint_speed }
+import ./vector { Vector }
+
+const jog = F64(jog_speed) / F64(sprint_speed)
+
+// A finger steers by how far it has slid, and sprints at this many pixels.
+pub const stick_radius = 70.0
+
+// The mouse steers by how far it is from the child, in centimeters.
+const mouse_dead_zone = 50.0
+const mouse_sprint_distance = 800.0
+
+pub data Stick { finger: Int, origin: Vector, tip: Vector }
+
+var held_keys = Set<Text>()
+var mouse: Vector? = none
+pub var stick: Stick? = none
+
+// Once a key has steered, a nudge of the mouse is ignored until it's clicked.
+var is_using_keys = false
+
+fn direction_of(code: Str) -> Vector? {
+  match code {
+    "ArrowLeft" | "KeyA" => Vector(-1.0, 0.0)
+    "ArrowRight" | "KeyD" => Vector(1.0, 0.0)
+    "ArrowUp" | "KeyW" => Vector(0.0, -1.0)
+    "ArrowDown" | "KeyS" => Vector(0.0, 1.0)
+    else => none
+  }
+}
+
+pub fn is_direction_key(code: Str) -> Bool { direction_of(code) is not none }
+
+pub fn hold_key(code: Str) {
+  @held_keys.add(code)
+  if is_direction_key(code) { @is_using_keys = true }
+}
+
+pub fn release_key(code: Str) { @held_keys.swap_remove(code) }
+
+pub fn press_pointer(event: PointerEvent) {
+  pixel = Vector(event.x, event.y)
+  @is_using_keys = false
+  if event.touch and @stick is none {
+    @stick = Stick { finger: event.id, origin: pixel, tip: pixel }
+  }
+
+  move_pointer(event)
+}
+
+pub fn move_pointer(event: PointerEvent) {
+  pixel = Vector(event.x, event.y)
+  @mouse = if event.touch { none } else { pixel }
+  if edit @stick is some(held) and held.finger == event.id { held.tip = pixel }
+}
+
+pub fn lift_pointer(event: PointerEvent) {
+  if @stick?.finger == event.id { @stick = none }
+}
+
+pub fn release_all() {
+  @held_keys = Set<Text>()
+  @mouse = none
+  @stick = none
+}
+
+// The way from `place` to the mouse, if it's the mouse that's steering.
+pub fn toward_mouse(camera: Camera, place: Vector) -> Vector? {
+  if @is_using_keys { none } else { camera.to_street(try @mouse) - place }
+}
+
+// Which way a child at `place` is being steered. Its length is 0 to stand and 1 to sprint.
+pub fn heading(camera: Camera, place: Vector) -> Vector {
+  if @stick is some(held) {
+    slide = camera.unturned(held.tip - held.origin) / stick_radius
+    return slide.with_length(if slide.length() < 0.1 { 0.0 } else { min(slide.length(), 1.0) })
+  }
+
+  if toward_mouse(camera, place) is some(gap) {
+    effort = (gap.length() - mouse_dead_zone) / (mouse_sprint_distance - mouse_dead_zone)
+    return gap.with_length(effort.clamp(0.0, 1.0).sqrt())
+  }
+
+  var direction = Vector {}
+  for code in @held_keys { direction += (direction_of(code) else Vector {}) }
+  is_sprinting = @held_keys.has("ShiftLeft") or @held_keys.has("ShiftRight")
+  camera.unturned(direction).with_length(if is_sprinting { 1.0 } else { jog })
+}

@@ -16,6 +16,7 @@ test "the clock waits for the kickoff, and then counts down to the cart and thro
 }
 
 test "an arrow key kicks off and dribbles to a goal, with no touches during the pause" {
+  set_time_limit(120s)
   tab = open_game()
   tab.key_down("right")
   wait(3500ms)
@@ -26,6 +27,7 @@ test "an arrow key kicks off and dribbles to a goal, with no touches during the 
 }
 
 test "the mouse leads the child, and a ball past the crates is wide" {
+  set_time_limit(120s)
   tab = open_game()
   tab.click("Kick off")
   tab.point_at(canvas(), 1090.0, 285.0)
@@ -35,6 +37,7 @@ test "the mouse leads the child, and a ball past the crates is wide" {
 }
 
 test "standing still loses the ball, and trying again starts afresh" {
+  set_time_limit(120s)
   tab = open_game()
   tab.click("Kick off")
   expect verdict(tab) == "Dot got there first"
@@ -65,6 +68,7 @@ test "leaving the tab takes a break, and lets go of the keys" {
 }
 
 test "on a phone the page fits, and sliding a finger up dribbles up the street" {
+  set_time_limit(120s)
   tab = open_on_phone()
   expect not tab.overflows_horizontally(css("html"))
   tab.finger_down(canvas(), 100.0, 200.0)

@@ -47,7 +47,7 @@ fn wanted_camera(screen: Vector) -> Camera {
 
 fn draw_street(pen: Pen, backdrop: Backdrop) {
   backdrop.draw(pen)
-  scene.draw_game(pen, session.game)
+  scene.draw_game(pen, session.game, session.recording, session.street.lanes)
   if session.phase == :ready { scene.draw_names(pen, session.game) }
   if steering.stick is some(stick) { draw_stick(pen, stick) }
 }

@@ -1,21 +1,35 @@
 // Everything in the street that moves.
+import ../cart_route { cart_in_view }
 import ../rules/defender { Defender, tackle_reach }
 import ../rules/game { Game }
 import ../rules/player { Player, foot_reach, full_stride }
+import ../rules/recording { Recording }
+import ../rules/traffic { pause_ticks }
 import ../vector { Vector, in_cm, length_in_cm }
+import ./cart { draw_cart }
+import ./effects { draw_effects }
 import ./figures { Figure, draw_ball }
-import ./pen { Pen, chalk, ink }
+import ./pen { Pen, chalk, frost, ink }
 
 const chase_blue = "#123f86"
 
-pub fn draw_game(pen: Pen, game: Game) {
+pub fn draw_game(pen: Pen, game: Game, recording: Recording, lanes: [Int]) {
+  if game.traffic() is :cart(ticks) { draw_frost(pen, ticks) }
   for defender in game.defenders { draw_chase(pen, defender) }
   draw_reach(pen, game.player)
 
   // It's drawn from its far end, so that the dots stay still as the ball rolls over them.
   pen.line(game.path().reversed().map(in_cm), chalk, 9.0, dashes: [0.1, 22.0])
+  draw_effects(pen, recording)
   draw_people(pen, game)
   draw_ball(pen, in_cm(game.ball.position))
+  if cart_in_view(game, lanes) is some(handcart) { draw_cart(pen, handcart) }
+}
+
+// The street turns cold for a pause, and thaws just before the end as a warning.
+fn draw_frost(pen: Pen, ticks: Int) {
+  chill = min(F64(ticks + 1) / 5.0, F64(pause_ticks - ticks) / 30.0)
+  pen.faded(chill, () => pen.flood("rgb(50 110 190 / 0.4)"))
 }
 
 // Shows how far a defender can stretch, and the point that they're running to.
@@ -41,7 +55,10 @@ fn draw_people(pen: Pen, game: Game) {
   var people = game.defenders.map(defender => Figure.of_defender(defender))
   people.push(Figure.of_player(game.player))
   people.sort_by(figure => pen.camera.turned(figure.position).rounded().y)
-  for figure in people { figure.draw(pen) }
+  for figure in people {
+    if game.is_paused() { pen.ring(figure.position, 44.0, frost, 6.0) }
+    figure.draw(pen)
+  }
 }
 
 pub fn draw_names(pen: Pen, game: Game) {

@@ -53,6 +53,24 @@ canvas { display: block; width: 100%; height: 100%; touch-action: none; user-sel
 .sign.frozen { background: var(--frost) }
 .touches { right: 0.75rem }
 
+.kick {
+  position: absolute;
+  inset: auto 1rem 1.25rem auto;
+  place-content: center;
+  width: 5.5rem;
+  height: 5.5rem;
+  border: 3px solid var(--ink);
+  border-radius: 50%;
+  background: #c8372a;
+  color: var(--paper);
+  font: 700 1.2rem var(--font-heading);
+  touch-action: none;
+  -webkit-user-select: none;
+  user-select: none;
+}
+
+.kick[aria-pressed="true"] { background: var(--gold); color: var(--ink) }
+
 /* Under the street, between attempts. */
 .panel {
   position: absolute;

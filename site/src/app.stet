@@ -28,10 +28,22 @@ fn press_key(event: KeyEvent) {
   if @listener.press(event, commands) is some(shortcut) { run(shortcut) }
   if event.ctrl or event.meta or event.alt { return }
   steering.hold_key(event.code)
+  if event.code == "Space" { press_space(event) }
 
   // A key that's still down from the last attempt repeats, and mustn't start the next one.
   is_fresh_move = steering.is_direction_key(event.code) and not event.repeat
   if is_fresh_move and session.phase is :ready | :on_break { session.play() }
+}
+
+// Between attempts Space presses a button, unless it's still down from a kick.
+fn press_space(event: KeyEvent) {
+  if event.repeat or session.phase == :playing { event.prevent_default() }
+  if not event.repeat { session.hold_kick(stage.camera) }
+}
+
+fn release_key(event: KeyEvent) {
+  steering.release_key(event.code)
+  if event.code == "Space" { session.release_kick() }
 }
 
 // A key that's let go in another window is never reported, so this lets go of them all.
@@ -44,11 +56,7 @@ task break_on_leaving {
 }
 
 view Page() {
-  <main
-    class="game light"
-    on.keydown={press_key(event)}
-    on.keyup={steering.release_key(event.code)}
-  >
+  <main class="game light" on.keydown={press_key(event)} on.keyup={release_key(event)}>
     <header>
       <h1>"Hold On for the Handcart"</h1>
       <Tools/>

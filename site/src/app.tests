@@ -75,3 +75,38 @@ test "on a phone the page fits, and sliding a finger up dribbles up the street" 
   tab.finger_move(canvas(), 100.0, 120.0)
   expect verdict(tab) == "Goal!"
 }
+
+test "holding a kick slows time and leaves the ball alone, and letting go kicks once" {
+  tab = open_game()
+  tab.click("Kick off")
+  tab.key_down("space")
+  wait(2s)
+  expect sign(tab) == "Handcart in 2.8 s" and touches(tab) == "0 touches"
+  tab.key_up("space")
+  wait(2s)
+  expect sign(tab) == "Handcart in 0.8 s" and touches(tab) == "1 touch"
+}
+
+test "a break drops a kick that's being held" {
+  tab = open_game()
+  tab.click("Kick off")
+  tab.key_down("space")
+  tab.press("escape")
+  tab.key_repeat("space")
+  tab.key_up("space")
+  tab.click("Carry on")
+  wait(1s)
+  expect sign(tab) == "Handcart in 2.4 s" and touches(tab) == "0 touches"
+}
+
+test "on a phone the button kicks, unless the touch is interrupted" {
+  tab = open_on_phone()
+  tab.tap("Kick off")
+  tab.finger_down(css(".kick"), 40.0, 40.0)
+  tab.cancel_touch()
+  wait(500ms)
+  expect touches(tab) == "0 touches"
+  tab.tap(css(".kick"))
+  wait(500ms)
+  expect touches(tab) == "1 touch"
+}

@@ -2,6 +2,7 @@
 import ./rules/traffic { pause_ticks }
 import ./rules/units { ticks_per_second }
 import ./session
+import ./stage
 
 // It rounds up, so that it never shows 0.0 while there's time left.
 fn seconds_text(ticks: Int) -> Text {
@@ -21,4 +22,18 @@ pub view Hud() {
     </p>
   }
   <p class="touches">{session.recording.touches().with_noun("touch", "touches")}</p>
+  <KickButton/>
+}
+
+view KickButton() {
+  <button
+    class="kick for-touch"
+    aria-pressed={session.next_kick is :held(_)}
+    on.pointerdown={session.hold_kick(stage.camera)}
+    on.pointerup={session.release_kick()}
+    on.pointercancel={session.cancel_windup()}
+    on.contextmenu={event.prevent_default()}
+  >
+    "Kick"
+  </button>
 }

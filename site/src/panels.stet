@@ -47,9 +47,15 @@ view Controls() {
     <dd><kbd>"Arrows"</kbd>" or "<kbd>"WASD"</kbd>", or lead with the mouse"</dd>
     <dt>"Sprint"</dt>
     <dd><kbd>"Shift"</kbd>", or point further away"</dd>
+    <dt>"Kick"</dt>
+    <dd>
+      "Hold "<kbd>"Space"</kbd>" or the mouse button, steer to aim, and let go at the right weight"
+    </dd>
   </dl>
   <dl class="controls for-touch">
     <dt>"Dribble"</dt>
     <dd>"Drag anywhere. Further is faster."</dd>
+    <dt>"Kick"</dt>
+    <dd>"Hold the red button, drag to aim, and let go."</dd>
   </dl>
 }

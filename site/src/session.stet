@@ -1,12 +1,17 @@
 // The attempt that's on the screen, and how it follows the clock.
 import ./camera { Camera }
+import ./kick { Kick, Windup }
+import ./rules/foresight { strike_point }
 import ./rules/game { Game, Outcome }
 import ./rules/player { Intent, sprint_speed }
 import ./rules/recording { Recording }
 import ./rules/streets { streets }
-import ./rules/units { ticks_per_second }
+import ./rules/units { meter, ticks_per_second }
 import ./steering
-import ./vector { in_cm }
+import ./vector { Vector, in_cm }
+
+// Time passes at this rate while the child stands over the ball and aims.
+const aiming_pace = 0.3
 
 // A break is the player's own, and stops the ball too. A cart's pause is part of play.
 pub type Phase = ready | playing | on_break | over(Outcome)
@@ -15,6 +20,7 @@ pub var street_index = 0
 pub var phase = Phase.ready
 pub var game = Game(streets[0].layout)
 pub var recording = Recording(Game(streets[0].layout))
+pub var next_kick = Kick.idle
 
 // The part of a tick that's left over from the last frame.
 var ticks_due = 0.0
@@ -25,6 +31,7 @@ pub fn choose_street(index: Int) {
   @street_index = index
   @game = Game(@street.layout)
   @recording = Recording(@game)
+  @next_kick = :idle
   @ticks_due = 0.0
   @phase = :ready
 }
@@ -38,11 +45,26 @@ pub fn play() {
 
 pub fn take_break() {
   if @phase == :playing { @phase = :on_break }
+  cancel_windup()
+}
+
+pub fn hold_kick(camera: Camera) {
+  if @phase != :playing or @next_kick is :held(_) { return }
+  direction = heading(camera)
+  @next_kick =
+    :held(Windup { angle: if direction.length() == 0.0 { 0.0 } else { direction.angle() } })
+}
+
+pub fn release_kick() { @next_kick = @next_kick.let_go() }
+
+pub fn cancel_windup() {
+  if @next_kick is :held(_) { @next_kick = :idle }
 }
 
 pub fn pass_time(seconds: F64, camera: Camera) {
   if @phase != :playing { return }
-  @ticks_due += seconds * F64(ticks_per_second)
+  aim(seconds, camera)
+  @ticks_due += pace() * seconds * F64(ticks_per_second)
 
   // Going by the nearest tick keeps a 60 Hz screen to one tick a frame, though its frames jitter.
   while @ticks_due >= 0.5 and @phase == :playing {
@@ -51,13 +73,36 @@ pub fn pass_time(seconds: F64, camera: Camera) {
   }
 }
 
+fn aim(seconds: F64, camera: Camera) {
+  :held(before) = @next_kick else return
+  var windup = Windup { ..before, seconds: before.seconds + seconds }
+  match steering.toward_mouse(camera, in_cm(strike_point(@game) else @game.ball.position)) {
+    some(direction) => windup.angle = direction.angle()
+    none => windup.turn_toward(heading(camera), seconds)
+  }
+
+  @next_kick = :held(windup)
+}
+
+fn pace() -> F64 {
+  is_over_ball = @game.player.position.is_within(2 * meter, @game.ball.position)
+  if @next_kick is :held(_) and is_over_ball and not @game.is_paused() { aiming_pace } else { 1.0 }
+}
+
+fn heading(camera: Camera) -> Vector { steering.heading(camera, in_cm(@game.player.position)) }
+
 fn intent(camera: Camera) -> Intent {
-  :run((steering.heading(camera, in_cm(@game.player.position)) * F64(sprint_speed)).rounded())
+  @next_kick.intent() else :run((heading(camera) * F64(sprint_speed)).rounded())
 }
 
 fn play_tick(wanted: Intent) {
+  was_paused = @game.is_paused()
   events = @recording.play(edit @game, wanted)
+  if not was_paused { @next_kick = @next_kick.after_tick_of_play(events.is_touch) }
   if events.outcome is some(outcome) { finish(outcome) }
 }
 
-fn finish(outcome: Outcome) { @phase = :over(outcome) }
+fn finish(outcome: Outcome) {
+  @phase = :over(outcome)
+  @next_kick = :idle
+}

@@ -1,6 +1,7 @@
 // The canvas, and the loop that moves the game on and paints it.
 import browser
 import ./camera { Camera }
+import ./draw/aim { draw_aim }
 import ./draw/backdrop { Backdrop }
 import ./draw/pen { Pen, chalk }
 import ./draw/scene
@@ -8,7 +9,7 @@ import ./session
 import ./steering { Stick, stick_radius }
 import ./vector { Vector, in_cm }
 
-var camera = Camera {}
+pub var camera = Camera {}
 
 fn animate(canvas: HTMLCanvasElement) {
   context = canvas.get_context("2d") else return
@@ -49,6 +50,7 @@ fn draw_street(pen: Pen, backdrop: Backdrop) {
   backdrop.draw(pen)
   scene.draw_game(pen, session.game, session.recording, session.street.lanes)
   if session.phase == :ready { scene.draw_names(pen, session.game) }
+  if session.next_kick is :held(windup) { draw_aim(pen, session.game, windup) }
   if steering.stick is some(stick) { draw_stick(pen, stick) }
 }
 
@@ -74,7 +76,8 @@ fn press(event: PointerEvent) {
   if event.button != 0 { return }
   steering.press_pointer(event)
   match session.phase {
-    :playing | :over(:goal) => {}
+    :playing => if not event.touch { session.hold_kick(@camera) }
+    :over(:goal) => {}
     :ready | :on_break | :over(_) => session.play()
   }
 }
@@ -88,7 +91,13 @@ pub view Stage() {
     on.mount={await animate(element)}
     on.pointerdown={press(event)}
     on.pointermove={steering.move_pointer(event)}
-    on.pointerup={steering.lift_pointer(event)}
-    on.pointercancel={steering.lift_pointer(event)}
+    on.pointerup={
+      steering.lift_pointer(event)
+      if not event.touch { session.release_kick() }
+    }
+    on.pointercancel={
+      steering.lift_pointer(event)
+      session.cancel_windup()
+    }
   ></canvas>
 }

@@ -1,0 +1,27 @@
+// The line that a held kick would take.
+import ../kick { Windup }
+import ../rules/ball { Ball }
+import ../rules/foresight { strike_point, whole_roll }
+import ../rules/game { Game }
+import ../vector { Vector, in_cm }
+import ./pen { Pen, chalk, ink, scarlet }
+
+pub fn draw_aim(pen: Pen, game: Game, windup: Windup) {
+  strike = strike_point(game)
+  kicked = Ball { position: strike else game.ball.position, velocity: windup.velocity() }
+  line = whole_roll(kicked, game.blocks).map(in_cm)
+
+  // The line is faint while the child couldn't get to the ball in time.
+  pen.faded(if strike is none { 0.25 } else { 0.9 }, () => {
+    for (color, width) in [(chalk, 11.0), (scarlet, 5.0)] {
+      pen.line(line, color, width, dashes: [24.0, 22.0])
+      pen.ring(line[line.size - 1], 20.0, color, width)
+    }
+  })
+
+  pen.standing(in_cm(game.player.position), () => {
+    pen.box(-49.0, -156.0, 98.0, 22.0, ink, radius: 8.0)
+    pen.box(-45.0, -152.0, 90.0, 14.0, chalk, radius: 5.0)
+    pen.box(-45.0, -152.0, 10.0 + 80.0 * windup.weight(), 14.0, scarlet, radius: 5.0)
+  })
+}

@@ -35,7 +35,7 @@ canvas { display: block; width: 100%; height: 100%; touch-action: none; user-sel
 /* Over the street, during play. */
 .sign, .touches {
   position: absolute;
-  top: 0.75rem;
+  bottom: 0.9rem;
   margin: 0;
   padding: 0.3rem 1rem;
   border: 3px solid var(--ink);
@@ -51,7 +51,7 @@ canvas { display: block; width: 100%; height: 100%; touch-action: none; user-sel
 .sign { left: 50%; translate: -50%; min-width: 11.5em; font-size: 1.35rem; text-align: center }
 .sign.soon { background: var(--gold) }
 .sign.frozen { background: var(--frost) }
-.touches { right: 0.75rem }
+.touches { left: 0.75rem }
 
 .kick {
   position: absolute;
@@ -85,8 +85,8 @@ canvas { display: block; width: 100%; height: 100%; touch-action: none; user-sel
   background: var(--paper);
 }
 
-.panel > :first-child { flex: 1; display: grid; gap: 0.45rem }
-.panel h2 { margin: 0; font-size: 1.5rem; font-weight: 700 }
+.panel > :first-child { flex: 1; display: grid; gap: 0.55rem }
+.panel h2 { margin: 0; font: 700 1.5rem var(--font-heading) }
 .panel p { margin: 0 }
 
 .controls { display: grid; grid-template-columns: auto 1fr; gap: 0.35rem 0.75rem; max-width: 24rem; margin: 0; font-size: 0.85rem }
@@ -103,8 +103,8 @@ canvas { display: block; width: 100%; height: 100%; touch-action: none; user-sel
   .game > header { flex-wrap: wrap; gap: 0 0.25rem; padding: 0.1rem 0.6rem }
   .panel { flex-direction: column; align-items: stretch; padding: 0.7rem 0.9rem }
   .panel h2 { font-size: 1.2rem }
-  .sign, .touches { top: 0.4rem; padding: 0 0.6rem; font-size: 0.95rem }
-  .sign { left: 0.75rem; translate: none }
+  .sign, .touches { top: 0.4rem; bottom: auto; padding: 0 0.6rem; font-size: 0.95rem }
+  .sign { left: auto; right: 0.75rem; translate: none }
 }
 
 @media (max-height: 480px) {
@@ -112,5 +112,5 @@ canvas { display: block; width: 100%; height: 100%; touch-action: none; user-sel
   .panel { align-items: start; column-gap: 1rem; padding-block: 0.5rem; font-size: 0.8rem }
   .panel h2 { font-size: 1.05rem }
   .controls { max-width: 15rem; font-size: 0.75rem }
-  .sign, .touches { top: 0.25rem; padding-block: 0; font-size: 0.95rem }
+  .sign, .touches { bottom: 0.3rem; padding-block: 0; font-size: 0.95rem }
 }

@@ -14,7 +14,7 @@ import ./pen { Pen, chalk, frost, ink }
 const chase_blue = "#123f86"
 
 pub fn draw_game(pen: Pen, game: Game, recording: Recording, lanes: [Int]) {
-  if game.traffic() is :cart(ticks) { draw_frost(pen, ticks) }
+  if looks_frozen(game) and game.traffic() is :cart(ticks) { draw_frost(pen, ticks) }
   for defender in game.defenders { draw_chase(pen, defender) }
   draw_reach(pen, game.player)
 
@@ -25,6 +25,9 @@ pub fn draw_game(pen: Pen, game: Game, recording: Recording, lanes: [Int]) {
   draw_ball(pen, in_cm(game.ball.position))
   if cart_in_view(game, lanes) is some(handcart) { draw_cart(pen, handcart) }
 }
+
+// A tackle on the last tick before a cart mustn't look as if it came during the pause.
+fn looks_frozen(game: Game) -> Bool { game.is_paused() and game.outcome is none }
 
 // The street turns cold for a pause, and thaws just before the end as a warning.
 fn draw_frost(pen: Pen, ticks: Int) {
@@ -56,7 +59,7 @@ fn draw_people(pen: Pen, game: Game) {
   people.push(Figure.of_player(game.player))
   people.sort_by(figure => pen.camera.turned(figure.position).rounded().y)
   for figure in people {
-    if game.is_paused() { pen.ring(figure.position, 44.0, frost, 6.0) }
+    if looks_frozen(game) { pen.ring(figure.position, 44.0, frost, 6.0) }
     figure.draw(pen)
   }
 }

@@ -23,7 +23,7 @@ test "an arrow key kicks off and dribbles to a goal, with no touches during the 
   before = touches(tab)
   wait(2900ms)
   expect touches(tab) == before and before != "0 touches"
-  expect verdict(tab) == "Goal!"
+  expect verdict(tab) == "Goal, in 15 touches!"
 }
 
 test "the mouse leads the child, and a ball past the crates is wide" {
@@ -73,7 +73,7 @@ test "on a phone the page fits, and sliding a finger up dribbles up the street" 
   expect not tab.overflows_horizontally(css("html"))
   tab.finger_down(canvas(), 100.0, 200.0)
   tab.finger_move(canvas(), 100.0, 120.0)
-  expect verdict(tab) == "Goal!"
+  expect verdict(tab) == "Goal, in 6 touches!"
 }
 
 test "holding a kick slows time and leaves the ball alone, and letting go kicks once" {

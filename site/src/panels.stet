@@ -1,4 +1,5 @@
 // The panel under the street, which shows whenever the ball isn't in play.
+import ./goal_panel { GoalPanel }
 import ./session
 
 pub view Panel() {
@@ -10,11 +11,7 @@ pub view Panel() {
       detail="This time even the ball waits."
       button="Carry on"
     />
-    :over(:goal) => <Prompt
-      title="Goal!"
-      detail="The whole ball crossed the line."
-      button="Play again"
-    />
+    :over(:goal) => <GoalPanel/>
     :over(:wide) => <Prompt
       title="Wide!"
       detail="The whole ball has to cross between the two yellow crates."

@@ -1,5 +1,5 @@
 // Steps and questions that the page tests share.
-import test_tabs { BrowserTab, becomes_true, css, open_blank_tab, role, wait }
+import test_tabs { BrowserTab, TestColor, becomes_true, css, open_blank_tab, role, wait }
 
 pub fn canvas() -> Text { css("canvas") }
 
@@ -28,4 +28,12 @@ pub fn touches(tab: BrowserTab) -> Text { tab.texts(css(".touches")).join("") }
 pub fn verdict(tab: BrowserTab) -> Text {
   expect becomes_true(30s, () => tab.is_visible(css("h2")))
   heading(tab)
+}
+
+// The color at a place given in centimeters. Above a panel in `open_game`'s window, the street's
+// middle is in the middle, and 34.4 m fill the width.
+pub fn color_in_street(tab: BrowserTab, x: F64, y: F64) -> TestColor {
+  height = tab.bounding_box(canvas()).height - tab.bounding_box(css(".panel")).height
+  scale = 1100.0 / 3440.0
+  tab.color_at(canvas(), 550.0 + (x - 1650.0) * scale, height / 2.0 + (y - 500.0) * scale)
 }

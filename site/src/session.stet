@@ -1,6 +1,7 @@
 // The attempt that's on the screen, and how it follows the clock.
 import ./camera { Camera }
 import ./kick { Kick, Windup }
+import ./replay
 import ./rules/foresight { strike_point }
 import ./rules/game { Game, Outcome }
 import ./rules/player { Intent, sprint_speed }
@@ -34,6 +35,7 @@ pub fn choose_street(index: Int) {
   @next_kick = :idle
   @ticks_due = 0.0
   @phase = :ready
+  replay.reset()
 }
 
 // Carries on after a break, and otherwise starts the street afresh.
@@ -62,6 +64,7 @@ pub fn cancel_windup() {
 }
 
 pub fn pass_time(seconds: F64, camera: Camera) {
+  if @phase == :over(:goal) { replay.pass_time(seconds) }
   if @phase != :playing { return }
   aim(seconds, camera)
   @ticks_due += pace() * seconds * F64(ticks_per_second)

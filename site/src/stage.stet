@@ -3,8 +3,10 @@ import browser
 import ./camera { Camera }
 import ./draw/aim { draw_aim }
 import ./draw/backdrop { Backdrop }
-import ./draw/pen { Pen, chalk }
+import ./draw/diagram { draw_diagram }
+import ./draw/pen { Pen, chalk, gold, ink }
 import ./draw/scene
+import ./replay
 import ./session
 import ./steering { Stick, stick_radius }
 import ./vector { Vector, in_cm }
@@ -31,13 +33,14 @@ fn animate(canvas: HTMLCanvasElement) {
 
     pen = Pen { context, camera: @camera }
     pen.look_through_camera(pixel_ratio())
-    if backdrop is some(painted) { draw_street(pen, painted) }
+    if replay.opacity < 1.0 and backdrop is some(painted) { draw_street(pen, painted) }
+    if session.phase == :over(:goal) { draw_goal(pen) }
   }
 }
 
 fn wanted_camera(screen: Vector) -> Camera {
   if document.query_selector(".panel") is some(panel) {
-    return Camera.overview(screen, F64(panel.client_height))
+    return Camera.overview(screen, panel.get_bounding_client_rect().height)
   }
 
   Camera.following(
@@ -52,6 +55,18 @@ fn draw_street(pen: Pen, backdrop: Backdrop) {
   if session.phase == :ready { scene.draw_names(pen, session.game) }
   if session.next_kick is :held(windup) { draw_aim(pen, session.game, windup) }
   if steering.stick is some(stick) { draw_stick(pen, stick) }
+}
+
+fn draw_goal(pen: Pen) {
+  pen.words(
+    "Goal!",
+    in_cm(session.game.ball.position) - Vector(450.0, 0.0),
+    190.0,
+    gold,
+    outline: ink,
+  )
+  tick = replay.shown_tick(session.recording.last_tick())
+  pen.faded(replay.opacity, () => draw_diagram(pen, session.game, session.recording, tick))
 }
 
 fn draw_stick(pen: Pen, stick: Stick) {

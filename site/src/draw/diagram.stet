@@ -1,0 +1,103 @@
+// A goal, chalked on a slate as far as a given tick.
+import math { tau }
+import ../camera { street_size }
+import ../rules/game { Game }
+import ../rules/recording { Mark, Pause, Recording }
+import ../story { describe_pause }
+import ../vector { Vector, in_cm }
+import ./effects { ball_trail }
+import ./figures { draw_ball }
+import ./pen { Pen, chalk, frost, gold }
+import ./road { draw_goal_line }
+
+const slate = "#263a37"
+const pink = "#ff9aa8"
+
+pub fn draw_diagram(pen: Pen, game: Game, recording: Recording, tick: Int) {
+  pen.flood(slate)
+  draw_plan(pen, game)
+  run = recording.frames[..tick + 1].map(frame => in_cm(frame.player))
+  pen.faded(0.45, () => pen.line(run, chalk, 4.0, dashes: [4.0, 20.0]))
+  pen.line(ball_trail(recording, 0, tick), chalk, pen.pixels(3.0))
+  for pause in recording.pauses() {
+    if pause.from <= tick { draw_pause(pen, recording, pause, tick) }
+  }
+
+  for mark in recording.marks {
+    if mark.tick <= tick {
+      draw_mark(pen, mark, in_cm(recording.frames[mark.tick].ball))
+    }
+  }
+
+  ball = in_cm(recording.frames[tick].ball)
+  if tick == recording.last_tick() { draw_burst(pen, ball, 75.0, gold) }
+  draw_ball(pen, ball)
+}
+
+// Lettering shrinks with the street, down to the smallest size that can be read.
+fn text_size(pen: Pen) -> F64 { max(40.0, pen.pixels(10.0)) }
+
+fn draw_plan(pen: Pen, game: Game) {
+  pen.faded(0.04, () => pen.box(0.0, 0.0, street_size.x, street_size.y, chalk))
+  draw_outline(pen, Vector {}, street_size)
+  for block in game.blocks {
+    (low, high) = (in_cm(block.low), in_cm(block.high))
+    pen.faded(0.1, () => pen.box(low.x, low.y, high.x - low.x, high.y - low.y, chalk))
+    draw_outline(pen, low, high)
+  }
+
+  draw_goal_line(pen, game.goal)
+}
+
+fn draw_outline(pen: Pen, low: Vector, high: Vector) {
+  corners = [low, Vector(high.x, low.y), high, Vector(low.x, high.y), low]
+  pen.faded(0.5, () => pen.line(corners, chalk, pen.pixels(1.5), dashes: [170.0, 7.0, 60.0, 6.0]))
+}
+
+fn draw_pause(pen: Pen, recording: Recording, pause: Pause, tick: Int) {
+  size = text_size(pen)
+  roll = ball_trail(recording, pause.from, min(pause.until, tick))
+  pen.faded(0.2, () => pen.line(roll, gold, size * 1.6))
+  pen.line(roll, gold, pen.pixels(6.0))
+  for defender in pause.frozen {
+    place = in_cm(defender.position)
+    for arm in [Vector(0.45, 0.45), Vector(0.45, -0.45)] {
+      pen.line([place - arm * size, place + arm * size], frost, size / 4.0)
+    }
+  }
+
+  // On a tall screen the street is too narrow for the words, which are in the panel too.
+  if pen.camera.is_upright { return }
+  middle = in_cm(recording.frames[pause.from].ball.plus(recording.frames[pause.until].ball)) / 2.0
+  is_odd = recording.pauses().count(other => other.from < pause.from) % 2 == 1
+  caption = Vector(
+    middle.x.clamp(8.0 * size, street_size.x - 8.0 * size),
+    if is_odd { street_size.y + size } else { -size },
+  )
+  pen.words(describe_pause(recording, pause), caption, size, gold)
+}
+
+fn draw_mark(pen: Pen, mark: Mark, place: Vector) {
+  size = text_size(pen)
+  match mark.what {
+    :touch(number) => {
+      pen.disc(place, size * 0.8, slate)
+      pen.disc(place, size * 0.7, chalk)
+      pen.words("{number}", place, size * 0.85, slate)
+    }
+    :bounce(surface) => {
+      draw_burst(pen, place, size, pink)
+      outward = (place.y - street_size.y / 2.0).sign()
+        * if pen.camera.is_upright { 2.6 } else { 1.7 }
+      pen.words(surface.name, place + Vector(0.0, outward * size), size, pink, outline: slate)
+    }
+    :pause(_) => {}
+  }
+}
+
+fn draw_burst(pen: Pen, center: Vector, radius: F64, color: Str) {
+  for index in 0..8 {
+    ray = Vector.from_angle(F64(index) * tau / 8.0) * radius
+    pen.line([center + ray * 0.45, center + ray], color, pen.pixels(2.5))
+  }
+}

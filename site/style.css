@@ -30,7 +30,25 @@ h1 { flex: 1; margin: 0; font-size: clamp(1rem, 2.2vw, 1.5rem); font-weight: 700
 
 .stage { position: relative; overflow: hidden }
 canvas { display: block; width: 100%; height: 100%; touch-action: none; user-select: none; outline: none }
-.tools { display: flex }
+.tools, .streets { display: flex }
+.goals { min-width: 4.5em; margin: 0; font-weight: 700; text-align: center }
+
+.streets button {
+  display: grid;
+  justify-items: center;
+  gap: 0;
+  width: auto;
+  min-height: 0;
+  padding: 0.2rem 0.55rem;
+  border-radius: 0.5rem;
+  font: 700 1rem/1.15 var(--font-sans);
+}
+
+.streets small { color: #b9ad9c; font-size: 0.7rem }
+.streets b { color: #d98300 }
+.streets [aria-current="true"] { background: var(--ink); color: var(--paper) }
+.streets [aria-current="true"] small { color: #7d7070 }
+.streets [aria-current="true"] b { color: var(--gold) }
 
 /* Over the street, during play. */
 .sign, .touches {
@@ -89,6 +107,19 @@ canvas { display: block; width: 100%; height: 100%; touch-action: none; user-sel
 .panel h2 { margin: 0; font: 700 1.5rem var(--font-heading) }
 .panel p { margin: 0 }
 
+.stars { display: grid; gap: 0.2rem; margin: 0; padding: 0; list-style: none }
+.stars li { margin: 0 }
+.stars span { font-size: 1.3em; line-height: 1 }
+.stars .won { font-weight: 700 }
+.stars .won span { color: #d98300 }
+
+.story { display: flex; flex-wrap: wrap; margin: 0; padding: 0; list-style: none }
+.story li { margin: 0 }
+.story li:not(:last-child)::after { content: "→"; margin-inline: 0.5em; color: #c8372a }
+
+.scrubber { display: flex; flex: 1 1 14rem; align-items: center; gap: 0.5rem; max-width: 30rem }
+.scrubber input { flex: 1; min-width: 0 }
+
 .controls { display: grid; grid-template-columns: auto 1fr; gap: 0.35rem 0.75rem; max-width: 24rem; margin: 0; font-size: 0.85rem }
 .controls dt { color: inherit; font-weight: 700 }
 .controls dd { margin: 0 }
@@ -101,6 +132,10 @@ canvas { display: block; width: 100%; height: 100%; touch-action: none; user-sel
 
 @media (max-width: 860px) and (orientation: portrait) {
   .game > header { flex-wrap: wrap; gap: 0 0.25rem; padding: 0.1rem 0.6rem }
+  .streets { order: 1; flex: 1 0 75% }
+  .streets button { flex: 1; padding-inline: 0 }
+  .goals { order: 2; font-size: 0.8rem }
+  .stars { gap: 0; font-size: 0.85rem }
   .panel { flex-direction: column; align-items: stretch; padding: 0.7rem 0.9rem }
   .panel h2 { font-size: 1.2rem }
   .sign, .touches { top: 0.4rem; bottom: auto; padding: 0 0.6rem; font-size: 0.95rem }

@@ -4,8 +4,10 @@ import widgets/shortcuts
 import widgets/tooltips
 import ./hud { Hud }
 import ./panels { Panel }
+import ./progress
 import ./session
 import ./stage { Stage }
+import ./star_views { StreetPicker }
 import ./steering
 
 type Shortcut = start_over | take_break
@@ -59,12 +61,14 @@ view Page() {
   <main class="game light" on.keydown={press_key(event)} on.keyup={release_key(event)}>
     <header>
       <h1>"Hold On for the Handcart"</h1>
+      <StreetPicker/>
+      <p class="goals">{progress.tally.goals.with_noun("goal")}</p>
       <Tools/>
     </header>
     <div class="stage">
       <Stage/>
       if session.phase == :playing { <Hud/> }
-      <Panel/>
+      <Panel key={session.street_index}/>
     </div>
     <tooltips.Tooltips/>
   </main>

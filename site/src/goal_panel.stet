@@ -1,7 +1,9 @@
 // The panel that goes with the replay of a goal.
 import icons { Icon }
 import ./replay
+import ./rules/streets { streets }
 import ./session
+import ./star_views { StarList }
 import ./story { story }
 
 pub view GoalPanel() {
@@ -12,10 +14,15 @@ pub view GoalPanel() {
         for index, line in story(session.recording) key index { <li>{line}</li> }
       </ol>
       <div class="row">
-        <button class="primary" autofocus on.click={session.play()}>"Play again"</button>
+        next = (session.street_index + 1) % streets.size
+        <button class="primary" autofocus on.click={session.choose_street(next)}>
+          if next == 0 { "Back to the first street" } else { "Next street" }
+        </button>
+        <button on.click={session.play()}>"Play again"</button>
         <Scrubber last_tick={session.recording.last_tick()}/>
       </div>
     </div>
+    <StarList won={session.stars_earned}/>
   </section>
 }
 

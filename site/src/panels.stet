@@ -1,6 +1,9 @@
 // The panel under the street, which shows whenever the ball isn't in play.
 import ./goal_panel { GoalPanel }
+import ./progress
+import ./rules/stars { Star }
 import ./session
+import ./star_views { StarList }
 
 pub view Panel() {
   match session.phase {
@@ -34,6 +37,7 @@ view Prompt(title: Str, detail: Str, button: Str) {
         <button class="primary" autofocus on.click={session.play()}>{button}</button>
       </div>
     </div>
+    <StarList won={Star.all.filter(star => progress.tally.has(session.street.name, star))}/>
     <Controls/>
   </section>
 }

@@ -1,6 +1,7 @@
 // The attempt that's on the screen, and how it follows the clock.
 import ./camera { Camera }
 import ./kick { Kick, Windup }
+import ./progress
 import ./replay
 import ./rules/foresight { strike_point }
 import ./rules/game { Game, Outcome }
@@ -27,6 +28,11 @@ pub var next_kick = Kick.idle
 var ticks_due = 0.0
 
 pub live street = streets[@street_index]
+pub live stars_earned = @street.challenge.stars_earned(@game, @recording)
+
+task open_at_first_unbeaten_street {
+  choose_street(streets.find_where(other => not progress.tally.has(other.name, :goal)) else 0)
+}
 
 pub fn choose_street(index: Int) {
   @street_index = index
@@ -108,4 +114,5 @@ fn play_tick(wanted: Intent) {
 fn finish(outcome: Outcome) {
   @phase = :over(outcome)
   @next_kick = :idle
+  if outcome == :goal { progress.count_goal(@street.name, @stars_earned) }
 }

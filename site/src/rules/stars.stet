@@ -1,9 +1,11 @@
 // Each street has three stars: for a goal, for its dare, and for a goal in few touches.
+import json { Json }
 import ./game { Game }
 import ./ground { Surface }
 import ./recording { Recording }
 
 pub type Star = goal | dare | few_touches
+pub Star is Json
 
 pub type Dare = roll_past(count: Int) | rebound(Surface) | score_in_pause
 
@@ -22,7 +24,7 @@ pub fn Challenge.describe(self, star: Star) -> Text {
 pub fn Challenge.stars_earned(self, game: Game, recording: Recording) -> List<Star> {
   claim result.is_empty() == (game.outcome != some(:goal))
 
-  if game.outcome != some(:goal) { return [] }
+  if game.outcome is not some(:goal) { return [] }
   var stars: List<Star> = [:goal]
   if @dare.is_met(recording) { stars.push(:dare) }
   if recording.touches() <= @most_touches { stars.push(:few_touches) }

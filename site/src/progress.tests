@@ -1,0 +1,36 @@
+import test_tabs { css, wait }
+import ./playing { heading, open_game, verdict }
+
+with test_tabs
+
+test "a goal counts once, however often it's replayed, and is still there after a reload" {
+  set_time_limit(120s)
+  tab = open_game()
+  expect tab.is_visible("0 goals")
+  tab.key_down("shift")
+  tab.key_down("right")
+  expect verdict(tab) == "Goal, in 6 touches!"
+  tab.key_up("shift")
+  expect tab.texts(css(".won")) == ["★ Score a goal", "★ Score in 7 touches or fewer"]
+  tab.click("Replay")
+  wait(7s)
+  expect tab.is_visible("1 goal")
+  tab.click("Next street")
+  expect heading(tab) == "Market Row" and tab.count(css(".won")) == 0
+
+  tab.reload()
+  expect tab.is_visible("1 goal") and heading(tab) == "Market Row"
+  tab.click("Pudding Lane, 2 stars")
+  expect tab.count(css(".won")) == 2
+}
+
+test "choosing a street in the middle of play starts afresh, and a lost ball counts for nothing" {
+  tab = open_game()
+  tab.click("Kick off")
+  wait(500ms)
+  tab.click("Curbstone Way, 0 stars")
+  expect heading(tab) == "Curbstone Way" and tab.is_focused("Kick off")
+  tab.key_down("right")
+  expect verdict(tab) == "Otto got there first"
+  expect tab.is_visible("0 goals") and tab.is_visible("Curbstone Way, 0 stars")
+}

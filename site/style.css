@@ -70,6 +70,7 @@ canvas { display: block; width: 100%; height: 100%; touch-action: none; user-sel
 .sign.soon { background: var(--gold) }
 .sign.frozen { background: var(--frost) }
 .touches { left: 0.75rem }
+.my-turn { position: absolute; right: 1rem; bottom: 1.25rem; border: 3px solid var(--ink) }
 
 .kick {
   position: absolute;

@@ -21,7 +21,7 @@ var listener = shortcuts.Listener()
 
 fn run(shortcut: Shortcut) {
   match shortcut {
-    :start_over => session.choose_street(session.street_index)
+    :start_over => session.start_over()
     :take_break => session.take_break()
   }
 }

@@ -9,21 +9,31 @@ import ./story { story }
 pub view GoalPanel() {
   <section class="panel">
     <div>
-      <h2>"Goal, in {session.recording.touches().with_noun("touch", "touches")}!"</h2>
+      opening = if session.is_demo { "Like that" } else { "Goal" }
+      <h2>"{opening}, in {session.recording.touches().with_noun("touch", "touches")}!"</h2>
       <ol class="story" aria-label="How it was scored">
         for index, line in story(session.recording) key index { <li>{line}</li> }
       </ol>
       <div class="row">
-        next = (session.street_index + 1) % streets.size
-        <button class="primary" autofocus on.click={session.choose_street(next)}>
-          if next == 0 { "Back to the first street" } else { "Next street" }
-        </button>
-        <button on.click={session.play()}>"Play again"</button>
+        if session.is_demo {
+          <button class="primary" autofocus on.click={session.start_over()}>"Let me try"</button>
+        } else {
+          <WaysOn/>
+        }
         <Scrubber last_tick={session.recording.last_tick()}/>
       </div>
     </div>
     <StarList won={session.stars_earned}/>
   </section>
+}
+
+view WaysOn() {
+  next = (session.street_index + 1) % streets.size
+
+  <button class="primary" autofocus on.click={session.choose_street(next)}>
+    if next == 0 { "Back to the first street" } else { "Next street" }
+  </button>
+  <button on.click={session.play()}>"Play again"</button>
 }
 
 view Scrubber(last_tick: Int) {

@@ -22,7 +22,11 @@ pub view Hud() {
     </p>
   }
   <p class="touches">{session.recording.touches().with_noun("touch", "touches")}</p>
-  <KickButton/>
+  if session.is_demo {
+    <button class="primary my-turn" on.click={session.start_over()}>"Let me try"</button>
+  } else {
+    <KickButton/>
+  }
 }
 
 view KickButton() {

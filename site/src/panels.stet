@@ -35,6 +35,7 @@ view Prompt(title: Str, detail: Str, button: Str) {
       <p>{detail}</p>
       <div class="row">
         <button class="primary" autofocus on.click={session.play()}>{button}</button>
+        <button on.click={session.show_demo()}>"Show me how"</button>
       </div>
     </div>
     <StarList won={Star.all.filter(star => progress.tally.has(session.street.name, star))}/>

@@ -34,3 +34,17 @@ test "choosing a street in the middle of play starts afresh, and a lost ball cou
   expect verdict(tab) == "Otto got there first"
   expect tab.is_visible("0 goals") and tab.is_visible("Curbstone Way, 0 stars")
 }
+
+test "a demo ignores the controls and is replayed, but wins nothing for the player" {
+  set_time_limit(120s)
+  tab = open_game()
+  tab.click("Curbstone Way, 0 stars")
+  tab.click("Show me how")
+  tab.key_down("left")
+  tab.press("space")
+  expect verdict(tab) == "Like that, in 4 touches!"
+  expect tab.texts(css(".story li"))[..3] == ["3 touches", "off a curb", "1 touch"]
+  tab.click("Let me try")
+  expect heading(tab) == "Curbstone Way" and tab.is_visible("0 goals")
+  expect tab.count(css(".won")) == 0
+}

@@ -3,6 +3,7 @@ import ./camera { Camera }
 import ./kick { Kick, Windup }
 import ./progress
 import ./replay
+import ./rules/demo { Demo }
 import ./rules/foresight { strike_point }
 import ./rules/game { Game, Outcome }
 import ./rules/player { Intent, sprint_speed }
@@ -24,6 +25,10 @@ pub var game = Game(streets[0].layout)
 pub var recording = Recording(Game(streets[0].layout))
 pub var next_kick = Kick.idle
 
+// While there's a demo, it plays in place of the person, and its goal isn't theirs.
+var running_demo: Demo? = none
+pub live is_demo = @running_demo is not none
+
 // The part of a tick that's left over from the last frame.
 var ticks_due = 0.0
 
@@ -39,16 +44,25 @@ pub fn choose_street(index: Int) {
   @game = Game(@street.layout)
   @recording = Recording(@game)
   @next_kick = :idle
+  @running_demo = none
   @ticks_due = 0.0
   @phase = :ready
   replay.reset()
 }
 
+pub fn start_over() { choose_street(@street_index) }
+
 // Carries on after a break, and otherwise starts the street afresh.
 pub fn play() {
-  if @phase != :on_break { choose_street(@street_index) }
+  if @phase != :on_break { start_over() }
   @phase = :playing
   Window.focus("street")
+}
+
+pub fn show_demo() {
+  start_over()
+  play()
+  @running_demo = Demo { moves: @street.solution }
 }
 
 pub fn take_break() {
@@ -57,7 +71,7 @@ pub fn take_break() {
 }
 
 pub fn hold_kick(camera: Camera) {
-  if @phase != :playing or @next_kick is :held(_) { return }
+  if @phase != :playing or @is_demo or @next_kick is :held(_) { return }
   direction = heading(camera)
   @next_kick =
     :held(Windup { angle: if direction.length() == 0.0 { 0.0 } else { direction.angle() } })
@@ -101,6 +115,7 @@ fn pace() -> F64 {
 fn heading(camera: Camera) -> Vector { steering.heading(camera, in_cm(@game.player.position)) }
 
 fn intent(camera: Camera) -> Intent {
+  if @running_demo is some(shown) { return shown.intent(@game) }
   @next_kick.intent() else :run((heading(camera) * F64(sprint_speed)).rounded())
 }
 
@@ -108,11 +123,12 @@ fn play_tick(wanted: Intent) {
   was_paused = @game.is_paused()
   events = @recording.play(edit @game, wanted)
   if not was_paused { @next_kick = @next_kick.after_tick_of_play(events.is_touch) }
+  if edit @running_demo is some(shown) { shown.count_tick(events.is_touch) }
   if events.outcome is some(outcome) { finish(outcome) }
 }
 
 fn finish(outcome: Outcome) {
   @phase = :over(outcome)
   @next_kick = :idle
-  if outcome == :goal { progress.count_goal(@street.name, @stars_earned) }
+  if outcome == :goal and not @is_demo { progress.count_goal(@street.name, @stars_earned) }
 }

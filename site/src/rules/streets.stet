@@ -1,15 +1,24 @@
 // The streets, in the order that they're meant to be played. Their plans are in centimeters.
 import ./defender { Child, Defender }
+import ./demo { Move }
 import ./game { Layout }
 import ./goal { Goal }
 import ./ground { Block, Surface, street_width }
+import ./player { jog_speed, sprint_speed }
 import ./point { Point }
 import ./stars { Challenge }
 import ./traffic { Timetable }
-import ./units { cm, meter }
+import ./units { cm, cm_per_second, meter }
 
 // `lanes` has how far up the street each side lane is. Carts cross from each of them in turn.
-pub data Street { name: Text, tip: Text, challenge: Challenge, lanes: List<Int>, layout: Layout }
+pub data Street {
+  name: Text,
+  tip: Text,
+  challenge: Challenge,
+  solution: List<Move>,
+  lanes: List<Int>,
+  layout: Layout,
+}
 
 pub const streets: List<Street> = [
   pudding_lane(), market_row(), curbstone_way(), knocker_street(), chapel_steps(), island_place(),
@@ -19,8 +28,13 @@ pub const streets: List<Street> = [
 fn pudding_lane() -> Street {
   Street {
     name: "Pudding Lane",
-    tip: "You can only touch the ball as a foot comes forward. A jog keeps it close. A sprint doesn't.",
+    tip: "Dribble between the yellow crates. When a handcart comes, everyone freezes but the ball.",
     challenge: Challenge { dare: :roll_past(2), most_touches: 7 },
+    solution: [
+      jog(1500, 350, ticks: 150),
+      kick(2250, 100, speed: 700, after: 40),
+      kick(3000, 500, speed: 1100, after: 20),
+    ],
     lanes: [17 * meter],
     layout: Layout {
       blocks: [
@@ -39,6 +53,11 @@ fn market_row() -> Street {
     name: "Market Row",
     tip: "Kick just before the cart comes. Frozen children can't touch the ball, but it keeps rolling.",
     challenge: Challenge { dare: :roll_past(4), most_touches: 7 },
+    solution: [
+      jog(1500, 450, ticks: 120),
+      kick(2450, 400, speed: 800, after: 30),
+      kick(3000, 500, speed: 1100, after: 20),
+    ],
     lanes: [20 * meter],
     layout: Layout {
       blocks: [
@@ -60,6 +79,11 @@ fn curbstone_way() -> Street {
     name: "Curbstone Way",
     tip: "Defenders chase the dotted path, and it ends at the next rebound. Play a one-two with the curb.",
     challenge: Challenge { dare: :rebound(:curb), most_touches: 6 },
+    solution: [
+      jog(1500, 500, ticks: 30),
+      kick(1800, 1000, speed: 1200, after: 40),
+      kick(3000, 580, speed: 1100, after: 20),
+    ],
     lanes: [24 * meter],
     layout: Layout {
       blocks: [
@@ -78,6 +102,11 @@ fn knocker_street() -> Street {
     name: "Knocker Street",
     tip: "A door gives the ball back as hard as you sent it. A bare wall hardly gives it back at all.",
     challenge: Challenge { dare: :rebound(:door), most_touches: 6 },
+    solution: [
+      jog(1500, 500, ticks: 50),
+      kick(2000, 50, speed: 1100, after: 30),
+      kick(3000, 460, speed: 1100, after: 20),
+    ],
     lanes: [16 * meter],
     layout: Layout {
       blocks: [
@@ -97,6 +126,12 @@ fn chapel_steps() -> Street {
     name: "Chapel Steps",
     tip: "A step takes the sting out of a rebound, and sends the ball on up the side of the street.",
     challenge: Challenge { dare: :rebound(:step), most_touches: 6 },
+    solution: [
+      sprint(1500, 850, ticks: 50),
+      kick(1200, 650, speed: 1000, after: 10),
+      kick(1800, 100, speed: 1100, after: 20),
+      kick(3000, 650, speed: 1100, after: 20),
+    ],
     lanes: [19 * meter],
     layout: Layout {
       blocks: [
@@ -119,6 +154,11 @@ fn island_place() -> Street {
     name: "Island Place",
     tip: "Children can run over the island, but the ball can't. Save your shot for the cart.",
     challenge: Challenge { dare: :score_in_pause, most_touches: 6 },
+    solution: [
+      sprint(1500, 100, ticks: 70),
+      kick(1450, 150, speed: 600, after: 30),
+      kick(3000, 500, speed: 1100, after: 20),
+    ],
     lanes: [23 * meter, 6 * meter],
     layout: Layout {
       blocks: [
@@ -147,6 +187,11 @@ fn high_street() -> Street {
     name: "High Street",
     tip: "Everyone has come out, and so have the carts. Weight it so that you get there first afterward.",
     challenge: Challenge { dare: :roll_past(6), most_touches: 5 },
+    solution: [
+      jog(1500, 550, ticks: 130),
+      kick(1900, 500, speed: 1200, after: 40),
+      kick(3000, 420, speed: 1100, after: 20),
+    ],
     lanes: [12 * meter, 24 * meter],
     layout: Layout {
       blocks: [
@@ -177,3 +222,10 @@ fn against(side: Side, surface: Surface, from: Int, to: Int, depth: Int) -> Bloc
 
 fn goal(left: Int, right: Int) -> Goal { Goal { left: left * cm, right: right * cm } }
 fn child(who: Child, x: Int, y: Int) -> Defender { Defender(who, Point.from_cm(x, y)) }
+
+fn jog(x: Int, y: Int, ticks: Int) -> Move { :dribble(Point.from_cm(x, y), jog_speed, ticks) }
+fn sprint(x: Int, y: Int, ticks: Int) -> Move { :dribble(Point.from_cm(x, y), sprint_speed, ticks) }
+
+fn kick(x: Int, y: Int, speed: Int, after: Int) -> Move {
+  :kick(Point.from_cm(x, y), cm_per_second(speed), after)
+}

@@ -24,6 +24,7 @@ pub fn Challenge.describe(self, star: Star) -> Text {
 pub fn Challenge.stars_earned(self, game: Game, recording: Recording) -> List<Star> {
   claim result.is_empty() == (game.outcome != some(:goal))
 
+  // This is a pattern because, in the browser build, `!=` here took a goal for a miss.
   if game.outcome is not some(:goal) { return [] }
   var stars: List<Star> = [:goal]
   if @dare.is_met(recording) { stars.push(:dare) }

@@ -72,7 +72,7 @@ fn draw_pause(pen: Pen, recording: Recording, pause: Pause, tick: Int) {
   is_odd = recording.pauses().count(other => other.from < pause.from) % 2 == 1
   caption = Vector(
     middle.x.clamp(8.0 * size, street_size.x - 8.0 * size),
-    if is_odd { street_size.y + size } else { -size },
+    if is_odd { street_size.y + 2.8 * size } else { -2.8 * size },
   )
   pen.words(describe_pause(recording, pause), caption, size, gold)
 }

@@ -22,6 +22,16 @@ pub fn Ball.roll(self, blocks: [Block]) -> Roll {
   // The ball is never lost inside a block or behind a wall.
   claim if @is_clear(blocks) { result.ball.is_clear(blocks) }
 
+  // It bounces on the spot if something is in its way, and otherwise moves by its velocity.
+  spec aim = Point { x: @position.x + @velocity.x, y: @position.y + @velocity.y }
+  claim result.bounce == surface_at(aim, ball_radius, blocks)
+  claim result.ball.position == if result.bounce is none { aim } else { @position }
+
+  // It never speeds up by itself, and the cobbles slow it until it stops.
+  spec after = result.ball.velocity
+  claim after.x.abs() <= @velocity.x.abs() and after.y.abs() <= @velocity.y.abs()
+  claim if result.bounce is none and not @velocity.is_zero() { after != @velocity }
+
   ahead = @position.plus(@velocity)
   if surface_at(ahead, ball_radius, blocks) is some(surface) {
     return Roll { ball: Ball { ..self, velocity: @rebound(surface, blocks) }, bounce: surface }

@@ -33,9 +33,22 @@ pub type BallPath = List<Point> where it.size > 0
 
 // Nobody can see round a rebound, so the path ends where the ball next hits something or stops.
 pub fn visible_path(ball: Ball, blocks: [Block]) -> BallPath {
+  // Each point is where the ball really is after that many ticks, if nobody touches it.
+  claim every tick, point in result { point == left_alone(ball, blocks, tick).position }
+
+  // The path goes on for just as long as the ball rolls without a bounce, and that isn't forever.
+  claim every tick in 0..result.size - 1 { rolls_on(left_alone(ball, blocks, tick), blocks) }
+  claim not rolls_on(left_alone(ball, blocks, result.size - 1), blocks)
+  claim terminates
+
   var path: BallPath = [ball.position]
   var ahead = ball
   while not ahead.velocity.is_zero() {
+    decreases ahead.velocity.x.abs() + ahead.velocity.y.abs()
+    invariant ahead == left_alone(ball, blocks, path.size - 1)
+    invariant every tick, point in path { point == left_alone(ball, blocks, tick).position }
+    invariant every tick in 0..path.size - 1 { rolls_on(left_alone(ball, blocks, tick), blocks) }
+
     roll = ahead.roll(blocks)
     if roll.bounce is not none { break }
     ahead = roll.ball
@@ -43,6 +56,15 @@ pub fn visible_path(ball: Ball, blocks: [Block]) -> BallPath {
   }
 
   path
+}
+
+// The ball after this many ticks in which nobody touches it.
+spec fn left_alone(ball: Ball, blocks: [Block], ticks: Int) -> Ball {
+  if ticks <= 0 { ball } else { left_alone(ball, blocks, ticks - 1).roll(blocks).ball }
+}
+
+spec fn rolls_on(ball: Ball, blocks: [Block]) -> Bool {
+  ball.velocity != Point {} and ball.roll(blocks).bounce is none
 }
 
 fn Defender.can_reach(self, point: Point, ticks: Int) -> Bool {

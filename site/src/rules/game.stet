@@ -51,6 +51,7 @@ pub fn Game.advance(edit self, intent: Intent) -> Events {
   spec before = old self
   spec is_live = before.outcome is none
   spec untouched = before.ball.roll(before.blocks).ball
+  spec shown = visible_path(before.ball, before.blocks)
 
   // During a pause no child moves or touches the ball, and the ball keeps rolling.
   claim if is_live and before.is_paused() {
@@ -70,7 +71,12 @@ pub fn Game.advance(edit self, intent: Intent) -> Events {
   // At any other time, every defender chases the path that was on show.
   claim @defenders.size == before.defenders.size
   claim if is_live and not before.is_paused() {
-    every i in 0..@defenders.size { @defenders[i] == before.defenders[i].chasing(before.path()) }
+    every i in 0..@defenders.size { @defenders[i] == before.defenders[i].chasing(shown) }
+  }
+
+  // That path never misleads them. Unless it's touched, the ball goes to the path's next point.
+  claim if is_live and not result.is_touch {
+    @ball.position == if shown.size > 1 { shown[1] } else { shown[0] }
   }
 
   // A goal is reported exactly when the whole ball crosses the line between the markers.

@@ -1,3 +1,4 @@
+import ./ball { Ball, top_ball_speed }
 import ./fixtures { record }
 import ./game { Game }
 import ./player { jog_speed, sprint_speed }
@@ -22,4 +23,23 @@ test "running straight scores in the first street, and in no other" {
 test "a child who stands still loses the ball in the end" {
   (game, _) = record(each(streets).layout, [(3000, :run(Point {}))])
   expect game.outcome is some(:tackled(_))
+}
+
+// The aiming line follows a kick until it stops, and a door takes none of its speed. So a ball
+// that rattled between two doors would hang the page.
+test "a kick from beside any block stops in six seconds" (dx: i8, dy: i8, x: i16, y: i16) {
+  for street in streets {
+    blocks = Game(street.layout).blocks
+    for corner in blocks.flat_map(block => [block.low, block.high]) {
+      position = corner.plus(Point { x: 400 * Int(dx), y: 400 * Int(dy) })
+      var ball = Ball { position, velocity: Point { x, y }.limited_to(top_ball_speed) }
+      if not ball.is_clear(blocks) { continue }
+      for _ in 0..360 {
+        if ball.velocity.is_zero() { break }
+        ball = ball.roll(blocks).ball
+      }
+
+      expect ball.velocity.is_zero()
+    }
+  }
 }

@@ -1,8 +1,8 @@
 // Defenders chase the earliest point that they could reach on the ball's visible path.
 import ./ball { Ball }
 import ./ground { Block }
-import ./point { Point }
-import ./units { cm, cm_per_second }
+import ./point { Point, closes_in, squared_distance }
+import ./units { cm, cm_per_second, ticks_per_second }
 
 pub const tackle_reach = 42 * cm
 
@@ -68,7 +68,7 @@ spec fn rolls_on(ball: Ball, blocks: [Block]) -> Bool {
 }
 
 fn Defender.can_reach(self, point: Point, ticks: Int) -> Bool {
-  spec range = tackle_reach + ticks * @child.speed()
+  spec range = tackle_reach + ticks * (@child.pace * cm / ticks_per_second)
   spec dx = point.x - @position.x
   spec dy = point.y - @position.y
   claim result == (dx * dx + dy * dy <= range * range)
@@ -91,7 +91,14 @@ fn Defender.meeting_tick(self, path: BallPath) -> Int {
 
 // The defender one tick later.
 pub fn Defender.chasing(self, path: BallPath) -> Defender {
-  claim result.target == path[@meeting_tick(path)]
+  claim result.target == path[@meeting_tick(path)] and result.child == @child
+
+  // They get at least a tick's pace nearer to that point, or arrive. So what's in reach stays so.
+  spec pace = @child.pace * cm / ticks_per_second
+  claim closes_in(@position, result.position, result.target, pace)
+
+  // They never outrun their pace, but for rounding of under 0.03 mm.
+  claim squared_distance(@position, result.position) < (pace + 3) * (pace + 3)
 
   target = path[@meeting_tick(path)]
   step = target.minus(@position).limited_to(@child.speed() + rounding_allowance)

@@ -1,10 +1,10 @@
 // One attempt at goal, from the kickoff until the ball is scored, put wide or won.
 import ./ball { Ball, ball_radius }
-import ./defender { BallPath, Child, Defender, visible_path }
+import ./defender { BallPath, Child, Defender, tackle_reach, visible_path }
 import ./goal { Goal, goal_line }
 import ./ground { Block, Surface }
 import ./player { Intent, Player, foot_reach }
-import ./point { Point }
+import ./point { Point, squared_distance }
 import ./traffic { Timetable, Traffic }
 
 // What a game starts from.
@@ -50,11 +50,16 @@ pub fn Game.path(self) -> BallPath { visible_path(@ball, @blocks) }
 pub fn Game.advance(edit self, intent: Intent) -> Events {
   spec before = old self
   spec is_live = before.outcome is none
+  spec is_pause = before.timetable.traffic(before.tick) is :cart(_)
   spec untouched = before.ball.roll(before.blocks).ball
   spec shown = visible_path(before.ball, before.blocks)
 
+  // The clock goes on by one tick, and the street itself never changes.
+  claim if is_live { @tick == before.tick + 1 }
+  claim @blocks == before.blocks and @goal == before.goal and @timetable == before.timetable
+
   // During a pause no child moves or touches the ball, and the ball keeps rolling.
-  claim if is_live and before.is_paused() {
+  claim if is_live and is_pause {
     @player == before.player
       and @defenders == before.defenders
       and @ball == untouched
@@ -68,9 +73,20 @@ pub fn Game.advance(edit self, intent: Intent) -> Events {
       and @player.foot().is_within(foot_reach, before.ball.position)
   }
 
+  // Such a foot does touch it, unless the child is lining up or isn't being steered.
+  claim result.is_step == (@player.front_foot != before.player.front_foot)
+  claim result.is_touch
+    == (result.is_step
+      and @player.foot().is_within(foot_reach, before.ball.position)
+      and intent != :line_up
+      and intent != :run(Point {}))
+  claim if is_live and not result.is_touch {
+    @ball == untouched and result.bounce == before.ball.roll(before.blocks).bounce
+  }
+
   // At any other time, every defender chases the path that was on show.
   claim @defenders.size == before.defenders.size
-  claim if is_live and not before.is_paused() {
+  claim if is_live and not is_pause {
     every i in 0..@defenders.size { @defenders[i] == before.defenders[i].chasing(shown) }
   }
 
@@ -82,7 +98,22 @@ pub fn Game.advance(edit self, intent: Intent) -> Events {
   // A goal is reported exactly when the whole ball crosses the line between the markers.
   claim (result.outcome == some(:goal)) == (is_live and scores(before.ball, @ball, before.goal))
 
-  // It counts once, since that ends the game, and nothing happens in a game that has ended.
+  // Any other crossing of the line is wide.
+  claim (result.outcome == some(:wide))
+    == (is_live and crosses(before.ball, @ball) and not scores(before.ball, @ball, before.goal))
+
+  // Short of the line, the ball is lost just when a defender who's free to move is within reach of
+  // it, and the one who's named is such a defender.
+  claim (result.outcome is some(:tackled(_)))
+    == (is_live
+      and not is_pause
+      and not crosses(before.ball, @ball)
+      and any defender in @defenders { reaches(defender, @ball) })
+  claim if result.outcome is some(:tackled(child)) {
+    any defender in @defenders { defender.child == child and reaches(defender, @ball) }
+  }
+
+  // An outcome counts once, since that ends the game, and nothing happens in a game that has ended.
   claim if is_live {
     @outcome == result.outcome
   } else {
@@ -107,8 +138,16 @@ pub fn Game.advance(edit self, intent: Intent) -> Events {
   Events { ..events, bounce: roll.bounce, outcome: @outcome }
 }
 
-spec fn scores(from: Ball, to: Ball, goal: Goal) -> Bool {
+spec fn reaches(defender: Defender, ball: Ball) -> Bool {
+  squared_distance(defender.position, ball.position) <= tackle_reach * tackle_reach
+}
+
+spec fn crosses(from: Ball, to: Ball) -> Bool {
   from.position.x <= goal_line + ball_radius < to.position.x
+}
+
+spec fn scores(from: Ball, to: Ball, goal: Goal) -> Bool {
+  crosses(from, to)
     and min(from.position.y, to.position.y) >= goal.left + ball_radius
     and max(from.position.y, to.position.y) <= goal.right - ball_radius
 }

@@ -9,10 +9,26 @@ pub data Timetable { first: u16, gap: u16 }
 pub type Traffic = clear(ticks_to_cart: Int) | cart(ticks_in_street: Int)
 
 pub fn Timetable.traffic(self, tick: Int) -> Traffic {
+  // A cart is in the street from the tick at which it's due, for just as long as it takes to cross.
+  claim every number: Size {
+    if @due(number) <= tick < @due(number) + pause_ticks { result == :cart(tick - @due(number)) }
+  }
+
+  // Before the first cart, and between one and the next, the street is clear.
+  claim if tick < @due(0) { result == :clear(@due(0) - tick) }
+  claim every number: Size {
+    if @due(number) + pause_ticks <= tick < @due(number + 1) {
+      result == :clear(@due(number + 1) - tick)
+    }
+  }
+
   if tick < @first { return :clear(@first - tick) }
   since_entry = (tick - @first) % @period()
   if since_entry < pause_ticks { :cart(since_entry) } else { :clear(@period() - since_entry) }
 }
+
+// The tick at which a cart enters, when `number` carts have come before it.
+spec fn Timetable.due(self, number: Int) -> Int { @first + number * (pause_ticks + @gap) }
 
 // How many carts have come and gone.
 pub fn Timetable.carts_gone(self, tick: Int) -> Int { max(0, tick - @first + @gap) / @period() }

@@ -1,11 +1,13 @@
 // One attempt at goal, from the kickoff until the ball is scored, put wide or won.
-import ./ball { Ball, ball_radius }
+import ./ball { Ball, ball_radius, is_within_top_speed, jumps }
 import ./defender { BallPath, Child, Defender, tackle_reach, visible_path }
-import ./goal { Goal, goal_line }
+import ./goal { Goal, crossing_is_clear_cut, goal_line }
 import ./ground { Block, Surface }
 import ./player { Intent, Player, foot_reach }
 import ./point { Point, squared_distance }
 import ./traffic { Timetable, Traffic }
+
+const kickoff = Ball { position: Point.from_cm(260, 500) }
 
 // What a game starts from.
 pub data Layout { blocks: List<Block>, goal: Goal, timetable: Timetable, defenders: List<Defender> }
@@ -27,12 +29,23 @@ pub type Game {
   pub readonly timetable: Timetable,
   pub readonly defenders: List<Defender>,
   pub readonly player: Player = Player { position: Point.from_cm(180, 500) },
-  pub readonly ball: Ball = Ball { position: Point.from_cm(260, 500) },
+  pub readonly ball: Ball = kickoff,
   pub readonly tick: Int = 0,
   pub readonly outcome: Outcome? = none,
 }
+  // The ball never goes faster than its top speed, and is never inside a wall, block or marker.
+  claim is_within_top_speed(@ball.velocity)
+  claim @ball.is_free(@blocks) and @goal.is_marked(@blocks)
+  // A ball that's wholly over the line has ended the game. It's a goal just if the ball lies
+  // between the markers, so such a ball is never called wide.
+  claim is_over_line(@ball) == (@outcome is some(:goal | :wide))
+  claim if is_over_line(@ball) {
+    (@outcome == some(:goal)) == (@goal.left <= @ball.position.y <= @goal.right)
+  }
 
 pub fn Game.new(layout: Layout) -> Game {
+  require kickoff.is_clear(layout.blocks)
+
   Game {
     blocks: layout.blocks + layout.goal.markers(),
     goal: layout.goal,
@@ -113,6 +126,9 @@ pub fn Game.advance(edit self, intent: Intent) -> Events {
     any defender in @defenders { defender.child == child and reaches(defender, @ball) }
   }
 
+  // The ball never jumps a marker or any other block, from one side of it to the other.
+  claim every block in @blocks { not jumps(before.ball, @ball, block) }
+
   // An outcome counts once, since that ends the game, and nothing happens in a game that has ended.
   claim if is_live {
     @outcome == result.outcome
@@ -125,10 +141,12 @@ pub fn Game.advance(edit self, intent: Intent) -> Events {
   may_play = not @is_paused()
   if may_play { events = @move_children(intent) }
 
+  spec kicked = @ball
   from = @ball.position
   roll = @ball.roll(@blocks)
   @ball = roll.ball
   @tick += 1
+  proof crossing_is_clear_cut(@goal, @blocks, kicked, @ball)
   @outcome = match @goal.crossing(from, @ball.position) {
     some(:between) => :goal
     some(:outside) => :wide
@@ -142,9 +160,8 @@ spec fn reaches(defender: Defender, ball: Ball) -> Bool {
   squared_distance(defender.position, ball.position) <= tackle_reach * tackle_reach
 }
 
-spec fn crosses(from: Ball, to: Ball) -> Bool {
-  from.position.x <= goal_line + ball_radius < to.position.x
-}
+spec fn is_over_line(ball: Ball) -> Bool { ball.position.x - ball_radius > goal_line }
+spec fn crosses(from: Ball, to: Ball) -> Bool { not is_over_line(from) and is_over_line(to) }
 
 spec fn scores(from: Ball, to: Ball, goal: Goal) -> Bool {
   crosses(from, to)

@@ -1,3 +1,4 @@
+import ./ball { top_ball_speed }
 import ./fixtures { empty_street, guarded_street, hard_kick }
 import ./player { jog_speed, sprint_speed }
 import ./units { cm }
@@ -20,6 +21,21 @@ test "dribbling up an empty street scores once" {
 test "a ball that crosses outside the markers is wide" {
   var game = Game(Layout { ..empty_street, goal: Goal { left: 100 * cm, right: 300 * cm } })
   expect play(edit game, :run(Point { x: jog_speed }), 1000) == [:wide]
+}
+
+// The ball runs along 5 m, so it covers 484 cm to 516. The left marker is the 44 cm before `left`.
+test "a shot that just clears a marker is a goal or wide, and any nearer one hits it" {
+  (left, outcome, bounce) = each<(Int, Outcome?, Surface?)>(
+    (484, :goal, none),
+    (485, none, :marker),
+    (559, none, :marker),
+    (560, :wide, none),
+  )
+  var game = Game(Layout { ..empty_street, goal: Goal { left: left * cm, right: 800 * cm } })
+  game.ball = Ball { position: Point.from_cm(2940, 500), velocity: Point { x: top_ball_speed } }
+  var events = Events {}
+  while events.outcome is none and events.bounce is none { events = game.advance(:line_up) }
+  expect events.outcome == outcome and events.bounce == bounce
 }
 
 test "a kick straight at a defender is won" {

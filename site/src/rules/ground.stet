@@ -25,10 +25,22 @@ pub fn is_in_street(center: Point, radius: Int) -> Bool {
   radius <= center.x <= street_length - radius and radius <= center.y <= street_width - radius
 }
 
+// Whether a square of this half-width is within the walls, and wholly to one side of each block.
+pub spec fn is_in_the_open(center: Point, radius: Int, blocks: [Block]) -> Bool {
+  (left, right) = (center.y - radius, center.y + radius)
+  (back, front) = (center.x - radius, center.x + radius)
+  0 <= back
+    and front <= street_length
+    and 0 <= left
+    and right <= street_width
+    and every block in blocks {
+      front <= block.low.x or back >= block.high.x or right <= block.low.y or left >= block.high.y
+    }
+}
+
 // What something of this radius would be pressing into here, if anything.
 pub fn surface_at(center: Point, radius: Int, blocks: [Block]) -> Surface? {
-  claim (result is none)
-    == (is_in_street(center, radius) and every block in blocks { not block.is_hit(center, radius) })
+  claim (result is none) == is_in_the_open(center, radius, blocks)
 
   for block in blocks {
     if block.is_hit(center, radius) { return block.surface }

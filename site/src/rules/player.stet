@@ -1,5 +1,5 @@
 // The child that the player steers, who can touch the ball only as a foot comes forward.
-import ./ball { Ball, top_ball_speed }
+import ./ball { Ball, is_within_top_speed, top_ball_speed }
 import ./ground { street_length, street_width }
 import ./point { Point }
 import ./units { cm, cm_per_second, meter }
@@ -83,12 +83,16 @@ fn kept_in_street(position: Point) -> Point {
 
 // The velocity that a foot coming forward now would give the ball, or none if it wouldn't touch.
 pub fn Player.touch(self, intent: Intent, ball: Ball) -> Point? {
+  claim if result is some(velocity) { is_within_top_speed(velocity) }
+
   if not @foot().is_within(foot_reach, ball.position) { return none }
-  match intent {
+  wanted = match intent {
     :run(steering) if not steering.is_zero() => @nudge(steering)
-    :kick(velocity) => velocity.limited_to(top_ball_speed)
-    :run(_) | :line_up => none
+    :kick(velocity) => velocity
+    :run(_) | :line_up => return none
   }
+
+  wanted.limited_to(top_ball_speed)
 }
 
 // The faster the run, the harder the touch, and the more the run drags it off the line steered.

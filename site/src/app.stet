@@ -5,10 +5,19 @@ import widgets/tooltips
 import ./hud { Hud }
 import ./panels { Panel }
 import ./progress
+import ./rules/game { Game }
 import ./session
 import ./stage { Stage }
 import ./star_views { StreetPicker }
 import ./steering
+
+// No handler saves anything itself. Only the passing of time does, once a game has reported a goal.
+claim before progress.count_goal(_, _) {
+  any Game.advance returned events { events.outcome is some(:goal) }
+}
+
+claim never uses progress.count_goal except [session.pass_time]
+claim never uses Storage.set except [progress.count_goal]
 
 type Shortcut = start_over | take_break
 

@@ -24,6 +24,20 @@ test "a goal counts once, however often it's replayed, and is still there after 
   expect tab.count(css(".won")) == 2
 }
 
+// The sprint wins the star for few touches, and the jog wins the dare.
+test "goals in two tabs at once both count, and so do their stars" {
+  set_time_limit(120s)
+  (first, second) = (open_game(), open_game())
+  first.key_down("shift")
+  first.key_down("right")
+  second.key_down("right")
+  expect verdict(first) == "Goal, in 6 touches!"
+  expect verdict(second) == "Goal, in 15 touches!"
+  expect [first, second].all(
+    tab => tab.is_visible("2 goals") and tab.is_visible("Pudding Lane, 3 stars")
+  )
+}
+
 test "choosing a street in the middle of play starts afresh, and a lost ball counts for nothing" {
   tab = open_game()
   tab.click("Kick off")

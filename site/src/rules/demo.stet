@@ -27,5 +27,7 @@ pub fn Demo.count_tick(edit self, is_touch: Bool) {
     none => false
   }
 
-  if is_done { self = Demo { moves: @moves[1..] } }
+  if not is_done { return }
+  _ = @moves.remove(0)
+  @ticks_into_move = 0
 }

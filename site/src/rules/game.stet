@@ -42,6 +42,13 @@ pub type Game {
   claim if is_over_line(@ball) {
     (@outcome == some(:goal)) == (@goal.left <= @ball.position.y <= @goal.right)
   }
+  // Every method has to respect a pause and the end of a game, even one that's added later.
+  claim every method {
+    if old @is_frozen() { @player == old @player and @defenders == old @defenders }
+  }
+  claim every method {
+    if old @outcome is not none { identical(self, old self) }
+  }
 
 pub fn Game.new(layout: Layout) -> Game {
   require kickoff.is_clear(layout.blocks)
@@ -63,7 +70,7 @@ pub fn Game.path(self) -> BallPath { visible_path(@ball, @blocks) }
 pub fn Game.advance(edit self, intent: Intent) -> Events {
   spec before = old self
   spec is_live = before.outcome is none
-  spec is_pause = before.timetable.traffic(before.tick) is :cart(_)
+  spec is_pause = before.is_frozen()
   spec untouched = before.ball.roll(before.blocks).ball
   spec shown = visible_path(before.ball, before.blocks)
 
@@ -156,6 +163,8 @@ pub fn Game.advance(edit self, intent: Intent) -> Events {
   Events { ..events, bounce: roll.bounce, outcome: @outcome }
 }
 
+spec fn Game.is_frozen(self) -> Bool { @timetable.traffic(@tick) is :cart(_) }
+
 spec fn reaches(defender: Defender, ball: Ball) -> Bool {
   squared_distance(defender.position, ball.position) <= tackle_reach * tackle_reach
 }
@@ -170,6 +179,8 @@ spec fn scores(from: Ball, to: Ball, goal: Goal) -> Bool {
 }
 
 fn Game.move_children(edit self, intent: Intent) -> Events {
+  proved require @outcome is none and not @is_frozen()
+
   path = @path()
   @defenders = @defenders.map(defender => defender.chasing(path))
 

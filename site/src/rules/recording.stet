@@ -25,6 +25,22 @@ fn frame_of(game: Game) -> Frame {
 
 // Advances the game by one tick, and records what happened.
 pub fn Recording.play(edit self, edit game: Game, intent: Intent) -> Events {
+  // The game goes on by one tick, and what's reported is what happened in it.
+  claim Game.advance.calls.size <= 1
+  claim if old game.outcome is none {
+    last Game.advance returned events and result == events
+  } else {
+    result == Events {} and identical(self, old self)
+  }
+
+  // The record gains that tick's frame, touch and bounce, and no others.
+  claim if old game.outcome is none {
+    @frames == old @frames + [Frame { ball: game.ball.position, player: game.player.position }]
+  }
+
+  claim @touches() == old @touches() + if result.is_touch { 1 } else { 0 }
+  claim @bounces() == old @bounces() + if result.bounce is some(surface) { [surface] } else { [] }
+
   if game.outcome is not none { return Events {} }
   tick = game.tick
   if game.is_paused() { @extend_pause(game) }

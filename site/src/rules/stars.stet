@@ -23,6 +23,9 @@ pub fn Challenge.describe(self, star: Star) -> Text {
 
 pub fn Challenge.stars_earned(self, game: Game, recording: Recording) -> List<Star> {
   claim result.is_empty() == (game.outcome != some(:goal))
+  claim if game.outcome is some(:goal) {
+    result.has(:goal) and result.has(:few_touches) == (recording.touches() <= @most_touches)
+  }
 
   // This is a pattern because, in the browser build, `!=` here took a goal for a miss.
   if game.outcome is not some(:goal) { return [] }

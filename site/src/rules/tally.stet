@@ -11,6 +11,17 @@ pub fn Tally.has(self, street: Str, star: Star) -> Bool {
 }
 
 pub fn Tally.add_goal(edit self, street: Str, earned: [Star]) {
+  claim @goals == old @goals + 1
+
+  // The street gains just the stars that were earned, and no star is ever lost.
+  claim every star: Star {
+    @has(street, star) == (earned.has(star) or old @has(street, star))
+  }
+
+  claim every other: Text {
+    other == street or @stars.get(other) == (old @stars).get(other)
+  }
+
   won = Star.all.filter(star => earned.has(star) or @has(street, star))
   @stars[street] = won
   @goals += 1

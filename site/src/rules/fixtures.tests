@@ -1,11 +1,13 @@
 // Streets and plays that several files' tests share.
 import ./ball { top_ball_speed }
 import ./defender { Defender }
+import ./demo { Demo }
 import ./game { Game, Layout }
 import ./goal { Goal }
 import ./player { Intent }
 import ./point { Point }
 import ./recording { Recording }
+import ./streets { Street }
 import ./traffic { Timetable }
 import ./units { cm }
 
@@ -33,6 +35,17 @@ pub fn record(layout: Layout, moves: [(Int, Intent)]) -> (Game, Recording) {
   var recording = Recording(game)
   for (ticks, intent) in moves {
     for _ in 0..ticks { _ = recording.play(edit game, intent) }
+  }
+
+  (game, recording)
+}
+
+// Plays a street's demo to its end, or else for this many ticks.
+pub fn record_demo(street: Street, ticks: Int = 3000) -> (Game, Recording) {
+  var game = Game(street.layout), demo = Demo { moves: street.solution }
+  var recording = Recording(game)
+  while game.outcome is none and game.tick < ticks {
+    demo.count_tick(recording.play(edit game, demo.intent(game)).is_touch)
   }
 
   (game, recording)

@@ -27,7 +27,8 @@ pub fn Challenge.stars_earned(self, game: Game, recording: Recording) -> List<St
     result.has(:goal) and result.has(:few_touches) == (recording.touches() <= @most_touches)
   }
 
-  // This is a pattern because, in the browser build, `!=` here took a goal for a miss.
+  // This is a pattern because, in Stet 56's JavaScript, `==` and `!=` take `some(:goal)` for none,
+  // and `some(:wide)` for a goal. A claim never runs, so it's safe there.
   if game.outcome is not some(:goal) { return [] }
   var stars: List<Star> = [:goal]
   if @dare.is_met(recording) { stars.push(:dare) }

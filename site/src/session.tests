@@ -1,0 +1,35 @@
+// A page's rules run as JavaScript, and a test's run natively. These play each street both ways.
+import test_tabs { css, wait }
+import ./playing { open_game, verdict }
+import ./rules/fixtures { record, record_demo }
+import ./rules/player { jog_speed }
+import ./rules/point { Point }
+import ./story { story }
+
+with test_tabs
+
+test "each street's demo ends on the same tick in the browser, with the same story and stars" {
+  set_time_limit(120s)
+  shown = each(streets)
+  (_, native) = record_demo(shown)
+  tab = open_game()
+  tab.click("{shown.name}, 0 stars")
+  tab.click("Show me how")
+  expect verdict(tab) == "Like that, in {native.touches()} touches!"
+  expect tab.attribute("Moment of the replay", "max") == "{native.last_tick()}"
+  expect tab.texts(css(".story li")) == story(native)
+  expect tab.count(css(".won")) == 3
+}
+
+test "a straight jog up each street ends the same way in the browser" {
+  set_time_limit(120s)
+  jogged = each(streets)
+  (ended, native) = record(jogged.layout, [(1500, :run(Point { x: jog_speed }))])
+  tab = open_game()
+  tab.click("{jogged.name}, 0 stars")
+  tab.key_down("right")
+  expect verdict(tab) == match ended.outcome {
+    some(:tackled(child)) => "{child.title} got there first"
+    else => "Goal, in {native.touches()} touches!"
+  }
+}

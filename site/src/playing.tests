@@ -1,5 +1,6 @@
 // Steps and questions that the page tests share.
 import test_tabs { BrowserTab, TestColor, becomes_true, css, open_blank_tab, role, wait }
+import ./vector { Vector }
 
 pub fn canvas() -> Text { css("canvas") }
 
@@ -13,6 +14,8 @@ fn load(tab: BrowserTab, width: Int, height: Int) -> BrowserTab {
 }
 
 pub fn open_game() -> BrowserTab { load(open_blank_tab(), 1100, 620) }
+
+pub fn open_wide() -> BrowserTab { load(open_blank_tab(), 1800, 760) }
 
 pub fn open_on_phone() -> BrowserTab {
   tab = open_blank_tab()
@@ -30,10 +33,34 @@ pub fn verdict(tab: BrowserTab) -> Text {
   heading(tab)
 }
 
-// The color at a place given in centimeters. Above a panel in `open_game`'s window, the street's
-// middle is in the middle, and 34.4 m fill the width.
-pub fn color_in_street(tab: BrowserTab, x: F64, y: F64) -> TestColor {
-  height = tab.bounding_box(canvas()).height - tab.bounding_box(css(".panel")).height
-  scale = 1100.0 / 3440.0
-  tab.color_at(canvas(), 550.0 + (x - 1650.0) * scale, height / 2.0 + (y - 500.0) * scale)
+// The canvas, read by places in the street. A test works out the scale for itself, and doesn't ask
+// the camera.
+pub data Picture { tab: BrowserTab, middle: Vector, scale: F64 }
+
+// Above a panel, the street's middle is in the middle, and 34.4 m fill the width.
+pub fn Picture.above_panel(tab: BrowserTab) -> Picture {
+  box = tab.bounding_box(canvas())
+  height = box.height - tab.bounding_box(css(".panel")).height
+  Picture { tab, middle: Vector(box.width, height) / 2.0, scale: box.width / 3440.0 }
+}
+
+// In play, 14.5 m fill the height. `open_wide` has room for the whole street, so the view is still.
+pub fn Picture.in_play(tab: BrowserTab) -> Picture {
+  box = tab.bounding_box(canvas())
+  Picture { tab, middle: Vector(box.width, box.height) / 2.0, scale: box.height / 1450.0 }
+}
+
+// The color at a place given in centimeters.
+pub fn Picture.color_at(self, place: Vector) -> TestColor {
+  pixel = @middle + (place - Vector(1650.0, 500.0)) * @scale
+  @tab.color_at(canvas(), pixel.x, pixel.y)
+}
+
+// Whether a place has this color, such as "#ffcb47", give or take the smoothing of an edge.
+pub fn Picture.shows(self, color: Str, place: Vector) -> Bool {
+  seen = @color_at(place)
+  [(1, seen.r), (3, seen.g), (5, seen.b)].all(((at, level)) => {
+    wanted = color[at..at + 2].parse_digits(16) else panic("that isn't a color")
+    (level - wanted).abs() <= 12
+  })
 }

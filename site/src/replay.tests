@@ -1,5 +1,6 @@
 import test_tabs { TestColor, wait }
-import ./playing { color_in_street, open_game, verdict }
+import ./playing { Picture, open_game, verdict }
+import ./vector { Vector }
 
 const chalk = TestColor { r: 255, g: 248, b: 232, a: 255 }
 const gold = TestColor { r: 255, g: 203, b: 71, a: 255 }
@@ -11,16 +12,17 @@ test "a goal's diagram is gold for the pause, and follows the slider" with test_
   tab.key_down("right")
   expect verdict(tab) == "Goal, in 15 touches!"
   wait(9s)
-  expect color_in_street(tab, 1450.0, 500.0) == gold
-  expect color_in_street(tab, 1000.0, 500.0).b > gold.b
-  expect color_in_street(tab, 260.0, 478.0) == chalk
+  diagram = Picture.above_panel(tab)
+  expect diagram.color_at(Vector(1450.0, 500.0)) == gold
+  expect diagram.color_at(Vector(1000.0, 500.0)).b > gold.b
+  expect diagram.color_at(Vector(260.0, 478.0)) == chalk
 
   tab.type("Moment of the replay", "100")
   wait(1s)
   expect tab.value("Moment of the replay") == "100"
-  expect color_in_street(tab, 1450.0, 500.0).r < 60
+  expect diagram.color_at(Vector(1450.0, 500.0)).r < 60
 
   tab.click("Replay")
   wait(4s)
-  expect color_in_street(tab, 1450.0, 500.0) == gold
+  expect diagram.color_at(Vector(1450.0, 500.0)) == gold
 }

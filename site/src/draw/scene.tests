@@ -1,7 +1,9 @@
 // These read the canvas in the middle of play, and compare it with the same game played natively.
 import test_tabs { TestColor, wait }
 import ../playing { Picture, open_wide, sign }
+import ../rules/defender { visible_path }
 import ../rules/fixtures { record_demo }
+import ../rules/foresight { whole_roll }
 import ../rules/point { Point }
 import ../rules/streets { streets }
 
@@ -9,6 +11,7 @@ with test_tabs
 
 // Its lane is 20 m up the street, and its first cart is due from tick 170 until 360.
 const market_row = streets[1]
+const curbstone_way = streets[2]
 
 const cart_wood = "#c08a4e"
 const player_shirt = "#e2402f"
@@ -79,4 +82,72 @@ test "through a pause the children are drawn where they froze, in one pose, and 
   pass_ticks(30)
   expect not are_drawn_in_place(picture, frozen)
   expect are_drawn_in_place(picture, record_demo(market_row, ticks: 390).0)
+}
+
+// Places a centimeter apart, along a ball's way.
+fn places_along(way: [Point]) -> List<Vector> {
+  var places: List<Vector> = [in_cm(way[0])]
+  for point in way {
+    loop {
+      gap = in_cm(point) - places[places.size - 1]
+      if gap.length() < 1.0 { break }
+      places.push(places[places.size - 1] + gap.with_length(1.0))
+    }
+  }
+
+  places
+}
+
+// Whether the ball or a defender may be drawn over this place.
+fn is_hidden(game: Game, place: Vector) -> Bool {
+  (place - in_cm(game.ball.position)).length() < 20.0 or game.defenders.any(defender => {
+    gap = place - in_cm(defender.position)
+    gap.x.abs() < 50.0 and -150.0 < gap.y < 50.0
+  })
+}
+
+fn count_chalk(picture: Picture, places: [Vector]) -> Int {
+  places.count(place => picture.shows(chalk, place))
+}
+
+// In Curbstone Way the ball hits the curb at tick 130. In Market Row, tick 222 is in the pause.
+// None of these comes straight after a touch, when the targets are still on the path from before
+// it.
+test "the dotted line is the visible path, and the points that are chased are ringed on it" {
+  set_time_limit(120s)
+  (street, tick) =
+    each((curbstone_way, 96), (curbstone_way, 138), (market_row, 168), (market_row, 222))
+  (game, _) = record_demo(street, ticks: tick)
+  picture = start(street.name, "Show me how")
+  pass_ticks(tick)
+  expect picture.shows("#ffffff", in_cm(game.ball.position))
+
+  // Each 25 cm of the path has a dot and a gap.
+  path = visible_path(game.ball, game.blocks)
+  stretches = places_along(path)
+    .chunks(25)
+    .list()
+    .filter(places => places.size == 25 and not places.any(place => is_hidden(game, place)))
+  expect stretches.size >= 15
+  for places in stretches { expect 0 < count_chalk(picture, places) < 15 }
+  expect picture.shows(chalk, in_cm(path[path.size - 1]))
+
+  // A target stays where it was through a pause, though the ball rolls past it.
+  if game.is_paused() { return }
+  expect game.defenders.all(defender => path.has(defender.target))
+  targets = game.defenders
+    .map(defender => in_cm(defender.target))
+    .filter(target => not is_hidden(game, target))
+  expect not targets.is_empty()
+  for target in targets { expect picture.shows(chase_blue, target + Vector(0.0, 12.0)) }
+}
+
+test "the dotted line doesn't give away where the ball goes after a rebound" {
+  set_time_limit(120s)
+  (game, _) = record_demo(curbstone_way, ticks: 96)
+  picture = start(curbstone_way.name, "Show me how")
+  pass_ticks(96)
+  rebound = whole_roll(game.ball, game.blocks)[visible_path(game.ball, game.blocks).size..]
+  places = places_along(rebound)[10..].filter(place => not is_hidden(game, place))
+  expect places.size > 300 and count_chalk(picture, places) == 0
 }

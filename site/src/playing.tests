@@ -37,11 +37,11 @@ pub fn verdict(tab: BrowserTab) -> Text {
 // the camera.
 pub data Picture { tab: BrowserTab, middle: Vector, scale: F64 }
 
-// Above a panel, the street's middle is in the middle, and 34.4 m fill the width.
+// Above a panel, the street's middle is in the middle, and there's just room for 34.4 m by 12 m.
 pub fn Picture.above_panel(tab: BrowserTab) -> Picture {
   box = tab.bounding_box(canvas())
   height = box.height - tab.bounding_box(css(".panel")).height
-  Picture { tab, middle: Vector(box.width, height) / 2.0, scale: box.width / 3440.0 }
+  Picture { tab, middle: Vector(box.width, height) / 2.0, scale: min(box.width / 3440.0, height / 1200.0) }
 }
 
 // In play, 14.5 m fill the height. `open_wide` has room for the whole street, so the view is still.

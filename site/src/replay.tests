@@ -1,6 +1,10 @@
-import test_tabs { TestColor, wait }
-import ./playing { Picture, open_game, verdict }
-import ./vector { Vector }
+import math { tau }
+import test_tabs { BrowserTab, TestColor, wait }
+import ./playing { Picture, open_game, open_wide, verdict }
+import ./rules/fixtures { record_demo }
+import ./rules/point { Point }
+import ./rules/streets { streets }
+import ./vector { Vector, in_cm }
 
 const chalk = TestColor { r: 255, g: 248, b: 232, a: 255 }
 const gold = TestColor { r: 255, g: 203, b: 71, a: 255 }
@@ -25,4 +29,45 @@ test "a goal's diagram is gold for the pause, and follows the slider" with test_
   tab.click("Replay")
   wait(4s)
   expect diagram.color_at(Vector(1450.0, 500.0)) == gold
+}
+
+// Marks overlap, so it's enough that one shows on some side.
+fn shows_around(diagram: Picture, color: Str, center: Point, radius: F64) -> Bool {
+  List
+    .filled_by(8, side => Vector.from_angle(F64(side) * tau / 8.0))
+    .any(direction => diagram.shows(color, in_cm(center) + direction * radius))
+}
+
+test "each street's diagram has the ball, touches, bounces and pauses of a native game"
+    with test_tabs {
+  set_time_limit(120s)
+  street = each(streets)
+  (_, native) = record_demo(street)
+  tab = open_wide()
+  tab.click("{street.name}, 0 stars")
+  tab.click("Show me how")
+  expect verdict(tab).starts_with("Like that")
+  diagram = Picture.above_panel(tab)
+  hold_replay_at(tab, native.last_tick())
+  wait(2s)
+  for mark in native.marks {
+    ball = native.frames[mark.tick].ball
+    expect match mark.what {
+      :touch(_) => shows_around(diagram, "#fff8e8", ball, 23.0)
+        and shows_around(diagram, "#263a37", ball, 30.0)
+      :bounce(_) => shows_around(diagram, "#ff9aa8", ball, 29.0)
+      :pause(pause) =>
+        pause.frozen.all(child => shows_around(diagram, "#8fdcff", child.position, 18.0))
+    }
+  }
+
+  for tick in 0..=native.last_tick() by 40 {
+    hold_replay_at(tab, tick)
+    expect diagram.shows("#ffffff", in_cm(native.frames[tick].ball))
+  }
+}
+
+fn hold_replay_at(tab: BrowserTab, tick: Int) {
+  tab.type("Moment of the replay", "{tick}")
+  wait(100ms)
 }

@@ -39,6 +39,10 @@ test "the cart is drawn crossing the street for just as long as everyone has to 
     expect side.is_empty() == not sign(picture.tab).starts_with("Hold on!")
     expect side.is_empty() == not (170 <= tick < 360)
 
+    // The cobbles turn blue too, until the street begins to thaw.
+    cobble = picture.color_at(Vector(2600.0, 300.0))
+    expect 330 < tick < 360 or (cobble.b > cobble.r) == (170 <= tick < 360)
+
     nose = (1000.0 + 170.0) * F64(tick - 170) / 190.0
     if side.last() is some(front) { expect front.is_near(min(nose, 1000.0), 16.0) }
     if side.first() is some(back) { expect back.is_near(max(nose - 170.0, 0.0), 16.0) }

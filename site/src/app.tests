@@ -87,6 +87,44 @@ test "holding a kick slows time and leaves the ball alone, and letting go kicks 
   expect sign(tab) == "Handcart in 0.8 s" and touches(tab) == "1 touch"
 }
 
+test "a kick is aimed in real time during a pause, and waits for the cart to go" {
+  set_time_limit(120s)
+  tab = open_game()
+  tab.click("Kick off")
+  wait(3500ms)
+  tab.key_down("space")
+  wait(1s)
+  expect sign(tab) == "Hold on! 2.0 s"
+  tab.key_up("space")
+  wait(1900ms)
+  expect touches(tab) == "0 touches"
+  wait(500ms)
+  expect touches(tab) == "1 touch"
+}
+
+test "holding a kick far from the ball doesn't slow time" {
+  tab = open_game()
+  tab.click("Kick off")
+  tab.key_down("space")
+  wait(1s)
+  tab.key_up("space")
+  wait(1s)
+  expect sign(tab) == "Handcart in 2.1 s"
+  tab.key_down("space")
+  wait(500ms)
+  expect sign(tab) == "Handcart in 1.6 s"
+}
+
+// There's a frame each second and one as the wait ends, and each counts for just a tenth.
+test "when frames stall, the game doesn't jump ahead of the player" {
+  tab = open_game()
+  tab.set_frame_rate(1)
+  wait(2s)
+  tab.click("Kick off")
+  wait(5s)
+  expect sign(tab) == "Handcart in 2.8 s"
+}
+
 test "a break drops a kick that's being held" {
   tab = open_game()
   tab.click("Kick off")

@@ -41,7 +41,11 @@ pub data Picture { tab: BrowserTab, middle: Vector, scale: F64 }
 pub fn Picture.above_panel(tab: BrowserTab) -> Picture {
   box = tab.bounding_box(canvas())
   height = box.height - tab.bounding_box(css(".panel")).height
-  Picture { tab, middle: Vector(box.width, height) / 2.0, scale: min(box.width / 3440.0, height / 1200.0) }
+  Picture {
+    tab,
+    middle: Vector(box.width, height) / 2.0,
+    scale: min(box.width / 3440.0, height / 1200.0),
+  }
 }
 
 // In play, 14.5 m fill the height. `open_wide` has room for the whole street, so the view is still.
@@ -50,9 +54,13 @@ pub fn Picture.in_play(tab: BrowserTab) -> Picture {
   Picture { tab, middle: Vector(box.width, box.height) / 2.0, scale: box.height / 1450.0 }
 }
 
-// The color at a place given in centimeters.
+// A place is given in centimeters.
+pub fn Picture.pixel_at(self, place: Vector) -> Vector {
+  @middle + (place - Vector(1650.0, 500.0)) * @scale
+}
+
 pub fn Picture.color_at(self, place: Vector) -> TestColor {
-  pixel = @middle + (place - Vector(1650.0, 500.0)) * @scale
+  pixel = @pixel_at(place)
   @tab.color_at(canvas(), pixel.x, pixel.y)
 }
 

@@ -1,5 +1,5 @@
 import test_tabs { css, wait }
-import ./playing { heading, open_game, verdict }
+import ./playing { heading, open_game, touches, verdict }
 
 with test_tabs
 
@@ -61,4 +61,28 @@ test "a demo ignores the controls and is replayed, but wins nothing for the play
   tab.click("Let me try")
   expect heading(tab) == "Curbstone Way" and tab.is_visible("0 goals")
   expect tab.count(css(".won")) == 0
+}
+
+test "after the last street's demo, the player's own goal starts afresh and counts for that street" {
+  set_time_limit(120s)
+  tab = open_game()
+  tab.click("High Street, 0 stars")
+  tab.click("Show me how")
+  expect verdict(tab).starts_with("Like that")
+  tab.type("Moment of the replay", "100")
+  tab.click("Let me try")
+  tab.click("Kick off")
+  expect touches(tab) == "0 touches"
+
+  // This has the ball rolling fast as the cart comes.
+  wait(600ms)
+  tab.key_down("right")
+  wait(600ms)
+  tab.key_down("shift")
+  expect verdict(tab).starts_with("Goal, in")
+  tab.key_up("shift")
+  expect tab.value("Moment of the replay") == "0"
+  expect tab.is_visible("1 goal") and tab.is_visible("High Street, 2 stars")
+  tab.click("Back to the first street")
+  expect heading(tab) == "Pudding Lane" and tab.is_visible("Pudding Lane, 0 stars")
 }

@@ -1,0 +1,61 @@
+import test_tabs { wait }
+import ./playing { Picture, canvas, open_wide, touches }
+import ./rules/ball { Ball }
+import ./rules/fixtures { record }
+import ./rules/foresight { whole_roll }
+import ./rules/point { Point }
+import ./rules/streets { streets }
+import ./vector { in_cm }
+
+with test_tabs
+
+const white = "#ffffff"
+const scarlet = "#e2402f"
+const aim_red = "#e45140"  // Scarlet over chalk, both slightly faded.
+
+test "each arrow and letter jogs its own way, until it's let go" {
+  set_time_limit(120s)
+  tab = open_wide()
+  picture = Picture.in_play(tab)
+  for (keys, velocity) in [
+    (["left", "a"], Point { x: -jog_speed }), (["right", "d"], Point { x: jog_speed }),
+    (["up", "w"], Point { y: -jog_speed }), (["down", "s"], Point { y: jog_speed }),
+  ] {
+    (native, _) = record(streets[0].layout, [(36, :run(velocity)), (84, :run(Point {}))])
+    for key in keys {
+      tab.key_down(key)
+      wait(600ms)
+      tab.key_up(key)
+      wait(1400ms)
+      expect picture.shows(white, in_cm(native.ball.position))
+      expect picture.shows(scarlet, in_cm(native.player.position) - Vector(0.0, 66.0))
+      tab.press("r")
+    }
+  }
+}
+
+// Held for 0.6 s, a kick has 65% of the top speed. This one goes 12 along for 5 across, off a curb.
+test "the mouse aims and weights a kick, and the ball follows the line that's drawn" {
+  set_time_limit(120s)
+  tab = open_wide()
+  tab.click("Kick off")
+  wait(1500ms)
+  picture = Picture.in_play(tab)
+  pixel = picture.pixel_at(Vector(260.0 + 1680.0, 500.0 + 700.0))
+  tab.point_at(canvas(), pixel.x, pixel.y)
+  tab.pointer_down()
+  wait(600ms)
+  kicked = Ball { position: Point.from_cm(260, 500), velocity: Point { x: 12_000, y: 5000 } }
+  line = whole_roll(kicked, streets[0].layout.blocks).map(in_cm)
+  end = line[line.size - 1]
+
+  // The line ends in a ring of 20 cm. A mouse points to a pixel, which is 2 cm, so that may be out.
+  for side in [Vector(0.0, -1.0), Vector(0.0, 1.0), Vector(1.0, 0.0)] {
+    expect [16.0, 18.0, 20.0, 22.0, 24.0].any(radius => picture.shows(aim_red, end + side * radius))
+  }
+
+  tab.pointer_up()
+  wait(2s)
+  expect touches(tab) == "1 touch"
+  expect line[100..].any(place => picture.shows(white, place))
+}

@@ -53,6 +53,12 @@ pub type Game {
 pub fn Game.new(layout: Layout) -> Game {
   require kickoff.is_clear(layout.blocks)
 
+  // A game starts on the street that was laid out, with nothing added but the two markers.
+  claim result.tick == 0 and result.outcome is none and result.defenders == layout.defenders
+  claim result.goal == layout.goal and result.timetable == layout.timetable
+  claim result.blocks.size == layout.blocks.size + 2
+    and result.blocks[..layout.blocks.size] == layout.blocks
+
   Game {
     blocks: layout.blocks + layout.goal.markers(),
     goal: layout.goal,
@@ -104,7 +110,7 @@ pub fn Game.advance(edit self, intent: Intent) -> Events {
     @ball == untouched and result.bounce == before.ball.roll(before.blocks).bounce
   }
 
-  // At any other time, every defender chases the path that was on show.
+  // Outside a pause, every defender chases the path that was on show.
   claim @defenders.size == before.defenders.size
   claim if is_live and not is_pause {
     every i in 0..@defenders.size { @defenders[i] == before.defenders[i].chasing(shown) }
@@ -163,6 +169,7 @@ pub fn Game.advance(edit self, intent: Intent) -> Events {
   Events { ..events, bounce: roll.bounce, outcome: @outcome }
 }
 
+// Claims use this in place of `is_paused`, so that a slip there can't change them too.
 spec fn Game.is_frozen(self) -> Bool { @timetable.traffic(@tick) is :cart(_) }
 
 spec fn reaches(defender: Defender, ball: Ball) -> Bool {

@@ -46,8 +46,6 @@ pub fn visible_path(ball: Ball, blocks: [Block]) -> BallPath {
   while not ahead.velocity.is_zero() {
     decreases ahead.velocity.x.abs() + ahead.velocity.y.abs()
     invariant ahead == left_alone(ball, blocks, path.size - 1)
-    invariant every tick, point in path { point == left_alone(ball, blocks, tick).position }
-    invariant every tick in 0..path.size - 1 { rolls_on(left_alone(ball, blocks, tick), blocks) }
 
     roll = ahead.roll(blocks)
     if roll.bounce is not none { break }

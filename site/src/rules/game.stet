@@ -188,6 +188,11 @@ spec fn scores(from: Ball, to: Ball, goal: Goal) -> Bool {
 fn Game.move_children(edit self, intent: Intent) -> Events {
   proved require @outcome is none and not @is_frozen()
 
+  claim @defenders.size == old @defenders.size
+  claim every i in 0..@defenders.size {
+    @defenders[i] == (old @defenders)[i].chasing(visible_path(old @ball, old @blocks))
+  }
+
   path = @path()
   @defenders = @defenders.map(defender => defender.chasing(path))
 

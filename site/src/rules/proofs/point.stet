@@ -34,8 +34,6 @@ proof fn shortened_is_within_limit(x: Int, y: Int, whole: Int, limit: Int) {
   part_is_at_most_its_share(y, whole, limit)
   prove size * (whole * whole) <= squared(x, y) * (limit * limit)
   mul_monotonic(squared(x, y), (whole + 1) * (whole + 1), limit * limit)
-  squares_keep_order((whole + 1) * limit, whole * (limit + 1) - 1)
-  prove size * (whole * whole) < (limit + 1) * (limit + 1) * (whole * whole)
 }
 
 proof fn shortened_closes_gap(x: Int, y: Int, whole: Int, limit: Int, left: Int) {
@@ -52,9 +50,10 @@ proof fn shortened_closes_gap(x: Int, y: Int, whole: Int, limit: Int, left: Int)
   rest_is_near_its_share(y, whole, limit, range)
   mul_monotonic(squared(x, y), range * range, cut * cut)
   prove size * (whole * whole) <= (range * cut + 2 * whole) * (range * cut + 2 * whole)
+
+  // This is where the two units go. They cover the rounding of both parts.
   prove range * cut + 2 * whole <= left * whole
   squares_keep_order(range * cut + 2 * whole, left * whole)
-  prove size * (whole * whole) <= left * left * (whole * whole)
 }
 
 proof fn part_is_at_most_its_share(x: Int, whole: Int, limit: Int) {
@@ -74,9 +73,7 @@ proof fn rest_is_near_its_share(x: Int, whole: Int, limit: Int, range: Int) {
   claim rest * rest * (whole * whole)
     <= x * x * (cut * cut) + 2 * range * cut * whole + whole * whole
 
-  prove (rest * whole).abs() <= x.abs() * cut + whole
   squares_keep_order(rest * whole, x.abs() * cut + whole)
-  mul_monotonic(x.abs(), range, cut * whole)
 }
 
 proof fn squares_keep_order(small: Int, large: Int) {

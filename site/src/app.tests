@@ -57,6 +57,15 @@ test "a break stops the clock, and R starts over" {
   expect heading(tab) == "Pudding Lane"
 }
 
+test "Escape takes a break in the middle of a sprint" {
+  tab = open_game()
+  tab.key_down("shift")
+  tab.key_down("right")
+  wait(500ms)
+  tab.press("escape")
+  expect heading(tab) == "Taking a break"
+}
+
 test "leaving the tab takes a break, and lets go of the keys" {
   tab = open_game()
   tab.key_down("right")

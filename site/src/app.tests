@@ -66,6 +66,23 @@ test "Escape takes a break in the middle of a sprint" {
   expect heading(tab) == "Taking a break"
 }
 
+test "each shortcut works whichever keys are being held to play" {
+  set_time_limit(120s)
+  held = each<List<Text>>(["right"], ["space"], ["shift", "d"], ["shift", "up", "space"])
+  tab = open_game()
+  for key in held { tab.key_down(key) }
+  for command in commands {
+    tab.click("Start over")
+    tab.click("Kick off")
+    wait(200ms)
+    tab.press(command.keys)
+    expect heading(tab) == match command.id {
+      :start_over => "Pudding Lane"
+      :take_break => "Taking a break"
+    }
+  }
+}
+
 test "leaving the tab takes a break, and lets go of the keys" {
   tab = open_game()
   tab.key_down("right")

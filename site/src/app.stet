@@ -36,7 +36,9 @@ fn run(shortcut: Shortcut) {
 }
 
 fn press_key(event: KeyEvent) {
-  if @listener.press(event, commands) is some(shortcut) { run(shortcut) }
+  // Shift is held to sprint, so it's never part of a shortcut.
+  unshifted = KeyEvent { ..event, shift: false }
+  if @listener.press(unshifted, commands) is some(shortcut) { run(shortcut) }
   if event.ctrl or event.meta or event.alt { return }
   steering.hold_key(event.code)
   if event.code == "Space" { press_space(event) }

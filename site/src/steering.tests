@@ -1,5 +1,5 @@
-import test_tabs { wait }
-import ./playing { Picture, canvas, open_wide, touches }
+import test_tabs { css, wait }
+import ./playing { Picture, canvas, open_game, open_wide, touches }
 import ./rules/ball { Ball }
 import ./rules/fixtures { record }
 import ./rules/foresight { whole_roll }
@@ -58,4 +58,21 @@ test "the mouse aims and weights a kick, and the ball follows the line that's dr
   wait(2s)
   expect touches(tab) == "1 touch"
   expect line[100..].any(place => picture.shows(white, place))
+}
+
+test "after a key has steered, kicking off with the mouse lets the mouse lead again" {
+  tab = open_game()
+  tab.press("right")
+  tab.click("Start over")
+  tab.click("Kick off")
+  tab.point_at(canvas(), 1090.0, 285.0)
+  wait(1s)
+  expect touches(tab) != "0 touches"
+}
+
+// The media queries here are a laptop's, whose main pointer isn't its touch screen.
+test "a finger on a laptop's screen has a button to kick with" {
+  tab = open_game()
+  tab.tap("Kick off")
+  expect tab.is_visible(css(".kick"))
 }

@@ -1,4 +1,4 @@
-import test_tabs { css, wait }
+import test_tabs { BrowserTab, css, wait }
 import ./playing { Picture, canvas, open_game, open_wide, touches }
 import ./rules/ball { Ball }
 import ./rules/fixtures { record }
@@ -75,4 +75,63 @@ test "a finger on a laptop's screen has a button to kick with" {
   tab = open_game()
   tab.tap("Kick off")
   expect tab.is_visible(css(".kick"))
+}
+
+type Control = keys | mouse | finger
+
+fn kick_off_with(tab: BrowserTab, control: Control) {
+  match control {
+    :keys => tab.press("enter")
+    :mouse => tab.click("Kick off")
+    :finger => tab.tap("Kick off")
+  }
+}
+
+// Kicks off, and steers up the street for a moment.
+fn dribble_with(tab: BrowserTab, control: Control) {
+  kick_off_with(tab, control)
+  match control {
+    :keys => {
+      tab.key_down("right")
+      wait(500ms)
+      tab.key_up("right")
+    }
+    :mouse => {
+      tab.point_at(canvas(), 400.0, 285.0)
+      wait(500ms)
+    }
+    :finger => {
+      tab.finger_down(canvas(), 100.0, 200.0)
+      tab.finger_move(canvas(), 140.0, 200.0)
+      wait(500ms)
+      tab.finger_up()
+    }
+  }
+}
+
+fn kick_with(tab: BrowserTab, control: Control) {
+  match control {
+    :keys => tab.press("space")
+    :mouse => tab.click(canvas())
+    :finger => tab.tap(css(".kick"))
+  }
+}
+
+test "each control dribbles and kicks, whichever was used for the last attempt" {
+  set_time_limit(120s)
+  (earlier, control) = (each(Control.all), each(Control.all))
+  tab = open_game()
+  dribble_with(tab, earlier)
+  tab.press("r")
+  dribble_with(tab, control)
+  expect touches(tab) != "0 touches"
+
+  // After starting over, the child waits to be steered, so the only touch is the kick.
+  tab.press("r")
+  kick_off_with(tab, control)
+  wait(500ms)
+  expect touches(tab) == "0 touches"
+  kick_with(tab, control)
+  wait(300ms)
+  expect touches(tab) == "1 touch"
 }

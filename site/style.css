@@ -126,6 +126,9 @@ canvas { display: block; width: 100%; height: 100%; touch-action: none; user-sel
 .controls dd { margin: 0 }
 .for-touch { display: none }
 
+/* A laptop's touch screen isn't its main pointer, so there the button waits for a finger. */
+.for-touch.in-use { display: grid }
+
 @media (pointer: coarse) {
   .for-keys { display: none }
   .for-touch { display: grid }

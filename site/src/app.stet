@@ -69,7 +69,12 @@ task break_on_leaving {
 }
 
 view Page() {
-  <main class="game light" on.keydown={press_key(event)} on.keyup={release_key(event)}>
+  <main
+    class="game light"
+    on.keydown={press_key(event)}
+    on.keyup={release_key(event)}
+    on.pointerdown={steering.choose_pointer(event)}
+  >
     <header>
       <h1>"Hold On for the Handcart"</h1>
       <StreetPicker/>

@@ -3,6 +3,7 @@ import ./rules/traffic { pause_ticks }
 import ./rules/units { ticks_per_second }
 import ./session
 import ./stage
+import ./steering
 
 // It rounds up, so that it never shows 0.0 while there's time left.
 fn seconds_text(ticks: Int) -> Text {
@@ -32,6 +33,7 @@ pub view Hud() {
 view KickButton() {
   <button
     class="kick for-touch"
+    class.in-use={steering.is_using_finger}
     aria-pressed={session.next_kick is :held(_)}
     on.pointerdown={session.hold_kick(stage.camera)}
     on.pointerup={session.release_kick()}

@@ -88,6 +88,7 @@ fn fit_to_screen(canvas: HTMLCanvasElement) -> Vector {
 }
 
 fn press(event: PointerEvent) {
+  event.stop_propagation()  // Or the page would take this for a press that's off the street.
   if event.button != 0 { return }
   steering.press_pointer(event)
   match session.phase {

@@ -18,8 +18,12 @@ var held_keys = Set<Text>()
 var mouse: Vector? = none
 pub var stick: Stick? = none
 
-// Once a key has steered, a nudge of the mouse is ignored until it's clicked.
-var is_using_keys = false
+// What was last pressed. Once a key has steered, a nudge of the mouse is ignored until it's
+// clicked.
+type Device = keys | mouse | finger
+
+var device = Device.mouse
+pub live is_using_finger = @device == :finger
 
 fn direction_of(code: Str) -> Vector? {
   match code {
@@ -35,14 +39,20 @@ pub fn is_direction_key(code: Str) -> Bool { direction_of(code) is not none }
 
 pub fn hold_key(code: Str) {
   @held_keys.add(code)
-  if is_direction_key(code) { @is_using_keys = true }
+  if is_direction_key(code) { @device = :keys }
 }
 
 pub fn release_key(code: Str) { @held_keys.swap_remove(code) }
 
+// A press anywhere on the page chooses that pointer. Its old place on the street is out of date.
+pub fn choose_pointer(event: PointerEvent) {
+  @device = if event.touch { :finger } else { :mouse }
+  @mouse = none
+}
+
 pub fn press_pointer(event: PointerEvent) {
+  choose_pointer(event)
   pixel = Vector(event.x, event.y)
-  @is_using_keys = false
   if event.touch and @stick is none {
     @stick = Stick { finger: event.id, origin: pixel, tip: pixel }
   }
@@ -68,7 +78,7 @@ pub fn release_all() {
 
 // The way from `place` to the mouse, if it's the mouse that's steering.
 pub fn toward_mouse(camera: Camera, place: Vector) -> Vector? {
-  if @is_using_keys { none } else { camera.to_street(try @mouse) - place }
+  if @device == :keys { none } else { camera.to_street(try @mouse) - place }
 }
 
 // Which way a child at `place` is being steered. Its length is 0 to stand and 1 to sprint.

@@ -174,3 +174,13 @@ test "on a phone the button kicks, unless the touch is interrupted" {
   wait(500ms)
   expect touches(tab) == "1 touch"
 }
+
+test "a kick that comes just too late for a goal doesn't skip its replay" {
+  set_time_limit(120s)
+  tab = open_game()
+  tab.key_down("shift")
+  tab.key_down("right")
+  expect verdict(tab) == "Goal, in 6 touches!"
+  tab.press("space")
+  expect heading(tab) == "Goal, in 6 touches!"
+}

@@ -48,9 +48,10 @@ fn press_key(event: KeyEvent) {
   if is_fresh_move and session.phase is :ready | :on_break { session.play() }
 }
 
-// Between attempts Space presses a button, unless it's still down from a kick.
+// Between attempts Space presses a button, unless it's still down from a kick, or came too late for
+// one.
 fn press_space(event: KeyEvent) {
-  if event.repeat or session.phase == :playing { event.prevent_default() }
+  if event.repeat or session.phase == :playing or session.has_just_ended { event.prevent_default() }
   if not event.repeat { session.hold_kick(stage.camera) }
 }
 

@@ -16,6 +16,9 @@ import ./vector { Vector, in_cm }
 // Time passes at this rate while the child stands over the ball and aims.
 const aiming_pace = 0.3
 
+// For this long after an attempt ends, a press is likely to have been meant for the ball.
+const reaction_seconds = 0.6
+
 // A break is the player's own, and stops the ball too. A cart's pause is part of play.
 pub type Phase = ready | playing | on_break | over(Outcome)
 
@@ -31,6 +34,9 @@ pub live is_demo = @running_demo is not none
 
 // The part of a tick that's left over from the last frame.
 var ticks_due = 0.0
+
+var seconds_over = 0.0
+pub live has_just_ended = @phase is :over(_) and @seconds_over < reaction_seconds
 
 pub live street = streets[@street_index]
 pub live stars_earned = @street.challenge.stars_earned(@game, @recording)
@@ -84,6 +90,7 @@ pub fn cancel_windup() {
 }
 
 pub fn pass_time(seconds: F64, camera: Camera) {
+  if @has_just_ended { @seconds_over += seconds }
   if @phase == :over(:goal) { replay.pass_time(seconds) }
   if @phase != :playing { return }
   aim(seconds, camera)
@@ -129,6 +136,7 @@ fn play_tick(wanted: Intent) {
 
 fn finish(outcome: Outcome) {
   @phase = :over(outcome)
+  @seconds_over = 0.0
   @next_kick = :idle
   if outcome == :goal and not @is_demo { progress.count_goal(@street.name, @stars_earned) }
 }

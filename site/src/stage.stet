@@ -94,7 +94,7 @@ fn press(event: PointerEvent) {
   match session.phase {
     :playing => if not event.touch { session.hold_kick(@camera) }
     :over(:goal) => {}
-    :ready | :on_break | :over(_) => session.play()
+    :ready | :on_break | :over(_) => if not session.has_just_ended { session.play() }
   }
 }
 

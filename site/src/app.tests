@@ -1,4 +1,4 @@
-import test_tabs { css, wait }
+import test_tabs { TestColor, css, wait }
 import ./playing { canvas, heading, open_game, open_on_phone, sign, touches, verdict }
 
 with test_tabs
@@ -173,6 +173,28 @@ test "on a phone the button kicks, unless the touch is interrupted" {
   tab.tap(css(".kick"))
   wait(500ms)
   expect touches(tab) == "1 touch"
+}
+
+test "on a phone a kick is aimed in the way that the help says" {
+  set_time_limit(120s)
+  tab = open_on_phone()
+  expect tab.has_text(css(".controls.for-touch"), "Hold the red button, aim with another finger")
+  tab.tap("Kick off")
+  tab.finger_down(css(".kick"), 40.0, 40.0)
+  tab.finger_down(canvas(), 200.0, 300.0, finger: 2)
+  tab.finger_move(canvas(), 130.0, 300.0, finger: 2)
+  wait(2400ms)
+  tab.finger_up(finger: 2)
+  tab.finger_up()
+  wait(800ms)
+  expect touches(tab) == "1 touch"
+
+  // It has gone straight to the left. The screen is 11.6 m wide, and starts 3.3 m behind the ball.
+  row = tab.bounding_box(canvas()).height - 330.0 * 390.0 / 1160.0
+  white = TestColor { r: 255, g: 255, b: 255, a: 255 }
+  expect List
+    .filled_by(40, i => 80.0 + 2.0 * F64(i))
+    .any(x => tab.color_at(canvas(), x, row) == white)
 }
 
 test "a kick that comes just too late for a goal doesn't skip its replay" {

@@ -58,6 +58,6 @@ view Controls() {
     <dt>"Dribble"</dt>
     <dd>"Drag anywhere. Further is faster."</dd>
     <dt>"Kick"</dt>
-    <dd>"Hold the red button, drag to aim, and let go."</dd>
+    <dd>"Hold the red button, aim with another finger, and let go."</dd>
   </dl>
 }

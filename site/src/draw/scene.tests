@@ -1,6 +1,6 @@
 // These read the canvas in the middle of play, and compare it with the same game played natively.
 import test_tabs { TestColor, wait }
-import ../playing { Picture, open_wide, sign }
+import ../playing { Picture, canvas, open_on_phone, open_wide, sign }
 import ../rules/defender { visible_path }
 import ../rules/fixtures { record_demo }
 import ../rules/foresight { whole_roll }
@@ -154,4 +154,18 @@ test "the dotted line doesn't give away where the ball goes after a rebound" {
   rebound = whole_roll(game.ball, game.blocks)[visible_path(game.ball, game.blocks).size..]
   places = places_along(rebound)[10..].filter(place => not is_hidden(game, place))
   expect places.size > 300 and count_chalk(picture, places) == 0
+}
+
+// At tick 384 of this demo the pause has just ended, and the ball is 18 m ahead of the child.
+test "on a phone the player's child is still in sight after a long kick" {
+  set_time_limit(120s)
+  tab = open_on_phone()
+  tab.tap("High Street, 0 stars")
+  tab.tap("Show me how")
+  pass_ticks(384)
+  height = tab.bounding_box(canvas()).height
+  shirt = TestColor { r: 226, g: 64, b: 47, a: 255 }
+  expect List.filled_by(80, row => height - 1.0 - 2.0 * F64(row)).any(y => {
+    [200.0, 205.0, 210.0].any(x => tab.color_at(canvas(), x, y) == shirt)
+  })
 }

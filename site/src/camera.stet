@@ -19,8 +19,9 @@ pub fn Camera.overview(screen: Vector, panel_height: F64) -> Camera {
   Camera { scale, is_upright }.showing(street_size / 2.0, at: room / 2.0)
 }
 
-// Fills the screen with the street's width, and keeps most of the view ahead of `x`.
-pub fn Camera.following(screen: Vector, x: F64) -> Camera {
+// Fills the screen with the street's width, and keeps most of the view ahead of the play.
+pub fn Camera.following(screen: Vector, child: Vector, ball: Vector) -> Camera {
+  x = (child.x + ball.x) / 2.0
   is_upright = screen.y > screen.x
   scale = min(screen.x, screen.y) / (street_size.y * if is_upright { 1.16 } else { 1.45 })
   in_view = max(screen.x, screen.y) / scale
@@ -33,8 +34,9 @@ fn Camera.showing(self, place: Vector, at: Vector) -> Camera {
   Camera { ..self, origin: at - @turned(place) * @scale }
 }
 
-pub fn Camera.eased_toward(self, target: Camera, amount: F64) -> Camera {
+pub fn Camera.eased_toward(self, target: Camera, seconds: F64) -> Camera {
   if @is_upright != target.is_upright { return target }
+  amount = 4.0 * seconds
   Camera {
     ..self,
     scale: @scale + (target.scale - @scale) * amount,

@@ -25,7 +25,7 @@ fn animate(canvas: HTMLCanvasElement) {
     seconds = min(now - last_frame, 100.0) / 1000.0
     last_frame = now
     session.pass_time(seconds, @camera)
-    @camera = @camera.eased_toward(wanted_camera(fit_to_screen(canvas)), 4.0 * seconds)
+    @camera = @camera.eased_toward(wanted_camera(fit_to_screen(canvas)), seconds)
 
     if backdrop?.street_index != session.street_index {
       backdrop = Backdrop.paint(session.street_index)
@@ -43,10 +43,7 @@ fn wanted_camera(screen: Vector) -> Camera {
     return Camera.overview(screen, panel.get_bounding_client_rect().height)
   }
 
-  Camera.following(
-    screen,
-    in_cm(session.game.player.position.plus(session.game.ball.position)).x / 2.0,
-  )
+  Camera.following(screen, in_cm(session.game.player.position), in_cm(session.game.ball.position))
 }
 
 fn draw_street(pen: Pen, backdrop: Backdrop) {

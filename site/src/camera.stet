@@ -7,6 +7,9 @@ pub const street_size = Vector(length_in_cm(street_length), length_in_cm(street_
 // How much shows beyond each end of the street, in centimeters.
 const end_margin = 70.0
 
+// How much shows beyond the child and the ball. It allows for the view to lag behind a hard kick.
+const play_margin = 350.0
+
 // `scale` is in pixels to a centimeter, and `origin` is where the street's corner is on the screen.
 pub data Camera { scale: F64 = 1.0, origin: Vector = Vector {}, is_upright: Bool = false }
 
@@ -19,14 +22,20 @@ pub fn Camera.overview(screen: Vector, panel_height: F64) -> Camera {
   Camera { scale, is_upright }.showing(street_size / 2.0, at: room / 2.0)
 }
 
-// Fills the screen with the street's width, and keeps most of the view ahead of the play.
+// Fills the screen with the street's width, and keeps most of the view ahead of the play. When the
+// child and the ball are too far apart for that, it looks less far ahead, and then draws back.
 pub fn Camera.following(screen: Vector, child: Vector, ball: Vector) -> Camera {
-  x = (child.x + ball.x) / 2.0
   is_upright = screen.y > screen.x
-  scale = min(screen.x, screen.y) / (street_size.y * if is_upright { 1.16 } else { 1.45 })
+  (start, end) = (-end_margin, street_size.x + end_margin)
+  back = max(start, min(child.x, ball.x) - play_margin)
+  front = min(end, max(child.x, ball.x) + play_margin)
+
+  filling = min(screen.x, screen.y) / (street_size.y * if is_upright { 1.16 } else { 1.45 })
+  scale = min(filling, max(screen.x, screen.y) / (front - back))
   in_view = max(screen.x, screen.y) / scale
-  slack = max(0.0, (street_size.x - in_view) / 2.0 + end_margin)
-  shift = (x + in_view * 0.17 - street_size.x / 2.0).clamp(-slack, slack)
+  ahead = (child.x + ball.x) / 2.0 + in_view * 0.17
+  slack = max(0.0, (end - start - in_view) / 2.0)
+  shift = (min(ahead, back + in_view / 2.0) - street_size.x / 2.0).clamp(-slack, slack)
   Camera { scale, is_upright }.showing(street_size / 2.0 + Vector(shift, 0.0), at: screen / 2.0)
 }
 

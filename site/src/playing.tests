@@ -15,6 +15,8 @@ fn load(tab: BrowserTab, width: Int, height: Int) -> BrowserTab {
 
 pub fn open_game() -> BrowserTab { load(open_blank_tab(), 1100, 620) }
 
+pub fn open_sized(width: Int, height: Int) -> BrowserTab { load(open_blank_tab(), width, height) }
+
 pub fn open_wide() -> BrowserTab { load(open_blank_tab(), 1800, 760) }
 
 pub fn open_on_phone() -> BrowserTab {

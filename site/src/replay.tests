@@ -1,6 +1,6 @@
 import math { tau }
 import test_tabs { BrowserTab, TestColor, wait }
-import ./playing { Picture, open_game, open_wide, verdict }
+import ./playing { Picture, canvas, open_game, open_sized, open_wide, verdict }
 import ./rules/fixtures { record_demo }
 import ./rules/point { Point }
 import ./rules/streets { streets }
@@ -70,4 +70,19 @@ test "each street's diagram has the ball, touches, bounces and pauses of a nativ
 fn hold_replay_at(tab: BrowserTab, tick: Int) {
   tab.type("Moment of the replay", "{tick}")
   wait(100ms)
+}
+
+// The ball's trail is far lower, so any gold that's this near the top is the caption's.
+test "a pause's caption is on the screen of a small laptop" with test_tabs {
+  set_time_limit(120s)
+  tab = open_sized(1366, 650)
+  tab.click("Show me how")
+  expect verdict(tab).starts_with("Like that")
+  hold_replay_at(tab, record_demo(streets[0]).1.last_tick())
+  wait(2s)
+  rows = List.filled_by(20, row => 2.0 * F64(row)).filter(y => {
+    List.filled_by(40, column => 660.0 + F64(column)).any(x => tab.color_at(canvas(), x, y) == gold)
+  })
+
+  expect rows.size >= 4 and rows[0] > 0.0
 }

@@ -1,7 +1,8 @@
 // A goal, chalked on a slate as far as a given tick.
 import math { tau }
-import ../camera { street_size }
+import ../camera { Camera, street_size }
 import ../rules/game { Game }
+import ../rules/ground { Surface }
 import ../rules/recording { Mark, Pause, Recording }
 import ../story { describe_pause }
 import ../vector { Vector, in_cm }
@@ -35,7 +36,7 @@ pub fn draw_diagram(pen: Pen, game: Game, recording: Recording, tick: Int) {
 }
 
 // Lettering shrinks with the street, down to the smallest size that can be read.
-fn text_size(pen: Pen) -> F64 { max(40.0, pen.pixels(10.0)) }
+fn text_size(camera: Camera) -> F64 { max(40.0, 10.0 / camera.scale) }
 
 fn draw_plan(pen: Pen, game: Game) {
   pen.faded(0.04, () => pen.box(0.0, 0.0, street_size.x, street_size.y, chalk))
@@ -55,7 +56,7 @@ fn draw_outline(pen: Pen, low: Vector, high: Vector) {
 }
 
 fn draw_pause(pen: Pen, recording: Recording, pause: Pause, tick: Int) {
-  size = text_size(pen)
+  size = text_size(pen.camera)
   roll = ball_trail(recording, pause.from, min(pause.until, tick))
   pen.faded(0.2, () => pen.line(roll, gold, size * 1.6))
   pen.line(roll, gold, pen.pixels(6.0))
@@ -66,19 +67,34 @@ fn draw_pause(pen: Pen, recording: Recording, pause: Pause, tick: Int) {
     }
   }
 
+  if pause_caption(pen.camera, recording, pause) is some(caption) {
+    pen.words(caption.text, caption.center, size, gold)
+  }
+}
+
+data Label { text: Text, center: Vector }
+
+fn pause_caption(camera: Camera, recording: Recording, pause: Pause) -> Label? {
+  size = text_size(camera)
+
   // On a tall screen the street is too narrow for the words, which are in the panel too.
-  if pen.camera.is_upright { return }
+  if camera.is_upright { return none }
   middle = in_cm(recording.frames[pause.from].ball.plus(recording.frames[pause.until].ball)) / 2.0
   is_odd = recording.pauses().count(other => other.from < pause.from) % 2 == 1
-  caption = Vector(
+  center = Vector(
     middle.x.clamp(8.0 * size, street_size.x - 8.0 * size),
     if is_odd { street_size.y + 2.8 * size } else { -2.8 * size },
   )
-  pen.words(describe_pause(recording, pause), caption, size, gold)
+  Label { text: describe_pause(recording, pause), center }
+}
+
+fn bounce_label(camera: Camera, surface: Surface, place: Vector) -> Label {
+  outward = (place.y - street_size.y / 2.0).sign() * if camera.is_upright { 2.6 } else { 1.7 }
+  Label { text: surface.name, center: place + Vector(0.0, outward * text_size(camera)) }
 }
 
 fn draw_mark(pen: Pen, mark: Mark, place: Vector) {
-  size = text_size(pen)
+  size = text_size(pen.camera)
   match mark.what {
     :touch(number) => {
       pen.disc(place, size * 0.8, slate)
@@ -87,9 +103,8 @@ fn draw_mark(pen: Pen, mark: Mark, place: Vector) {
     }
     :bounce(surface) => {
       draw_burst(pen, place, size, pink)
-      outward = (place.y - street_size.y / 2.0).sign()
-        * if pen.camera.is_upright { 2.6 } else { 1.7 }
-      pen.words(surface.name, place + Vector(0.0, outward * size), size, pink, outline: slate)
+      label = bounce_label(pen.camera, surface, place)
+      pen.words(label.text, label.center, size, pink, outline: slate)
     }
     :pause(_) => {}
   }

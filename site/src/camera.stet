@@ -7,18 +7,24 @@ pub const street_size = Vector(length_in_cm(street_length), length_in_cm(street_
 // How much shows beyond each end of the street, in centimeters.
 const end_margin = 70.0
 
+// Words don't shrink with a small street, so the room that they need around it is in pixels.
+const end_pixels = 12.0
+const side_pixels = 35.0
+
 // How much shows beyond the child and the ball. It allows for the view to lag behind a hard kick.
 const play_margin = 350.0
 
 // `scale` is in pixels to a centimeter, and `origin` is where the street's corner is on the screen.
 pub data Camera { scale: F64 = 1.0, origin: Vector = Vector {}, is_upright: Bool = false }
 
-// Shows the whole street, above a panel that covers the bottom of the screen.
+// Shows the whole street and the words around it, above a panel at the bottom of the screen.
 pub fn Camera.overview(screen: Vector, panel_height: F64) -> Camera {
   is_upright = screen.y > screen.x
   room = Vector(screen.x, max(screen.y - panel_height, screen.y / 3.0))
   (along, across) = if is_upright { (room.y, room.x) } else { (room.x, room.y) }
-  scale = min(along / (street_size.x + 2.0 * end_margin), across / (street_size.y * 1.2))
+  length = min(along / (1.0 + 2.0 * end_margin / street_size.x), along - 2.0 * end_pixels)
+  width = min(across / 1.28, max(across - 2.0 * side_pixels, across * 0.7))
+  scale = min(length / street_size.x, width / street_size.y)
   Camera { scale, is_upright }.showing(street_size / 2.0, at: room / 2.0)
 }
 

@@ -39,14 +39,14 @@ pub fn verdict(tab: BrowserTab) -> Text {
 // the camera.
 pub data Picture { tab: BrowserTab, middle: Vector, scale: F64 }
 
-// Above a panel, the street's middle is in the middle, and there's just room for 34.4 m by 12 m.
+// Above a panel, the street's middle is in the middle, and there's just room for 34.4 m by 12.8 m.
 pub fn Picture.above_panel(tab: BrowserTab) -> Picture {
   box = tab.bounding_box(canvas())
   height = box.height - tab.bounding_box(css(".panel")).height
   Picture {
     tab,
     middle: Vector(box.width, height) / 2.0,
-    scale: min(box.width / 3440.0, height / 1200.0),
+    scale: min(box.width / 3440.0, height / 1280.0),
   }
 }
 

@@ -77,8 +77,9 @@ data Label { text: Text, center: Vector }
 fn pause_caption(camera: Camera, recording: Recording, pause: Pause) -> Label? {
   size = text_size(camera)
 
-  // On a tall screen the street is too narrow for the words, which are in the panel too.
-  if camera.is_upright { return none }
+  // A tall or cramped screen has no room beside the street for the words, which are in the panel
+  // too.
+  if camera.is_upright or camera.origin.y < 3.4 * size * camera.scale { return none }
   middle = in_cm(recording.frames[pause.from].ball.plus(recording.frames[pause.until].ball)) / 2.0
   is_odd = recording.pauses().count(other => other.from < pause.from) % 2 == 1
   center = Vector(

@@ -146,6 +146,16 @@ canvas { display: block; width: 100%; height: 100%; touch-action: none; user-sel
   .sign { left: auto; right: 0.75rem; translate: none }
 }
 
+@media (max-width: 1000px) and (orientation: landscape) {
+  .game > header { gap: 0.25rem; padding-inline: 0.6rem }
+  h1 { min-width: 0; white-space: normal; font-size: 0.95rem; line-height: 1.1 }
+  .streets button { padding-inline: 0.3rem }
+  .goals { font-size: 0.8rem }
+  .panel { display: grid; grid-template: auto 1fr / 3fr 2fr; align-items: start; gap: 0.3rem 1rem; padding-inline: 0.9rem }
+  .panel > :first-child { grid-row: span 2 }
+  .scrubber { flex-basis: 10rem }
+}
+
 @media (max-height: 480px) {
   .game > header { padding-block: 0 }
   .panel { align-items: start; column-gap: 1rem; padding-block: 0.5rem; font-size: 0.8rem }

@@ -37,7 +37,7 @@ pub fn Figure.of_player(player: Player) -> Figure {
     look: Look { shirt: scarlet, skin: "#e9b48b", hair: gold, style: :cap },
     position: in_cm(player.position),
     heading: in_cm(player.facing),
-    steps: if player.velocity.is_zero() { none } else { steps },
+    steps: if player.is_stepping { steps } else { none },
   }
 }
 

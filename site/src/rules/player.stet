@@ -26,6 +26,7 @@ pub data Player {
   facing: Point = Point { x: leg_length },  // Where a foot lands, measured from the body.
   stride: Int = 0,
   front_foot: Foot = :left,
+  is_stepping: Bool = false,
 }
 
 pub fn Player.foot(self) -> Point { @position.plus(@facing) }
@@ -44,7 +45,8 @@ pub fn Player.moved(self, intent: Intent, ball: Ball) -> Player {
   if not heading.is_zero() { next.facing = heading.with_length(leg_length) }
 
   // A child who is lining up marks time, so that a foot still comes forward for the kick.
-  if intent is not :run(_) or not next.velocity.is_zero() { next.swing_legs() }
+  next.is_stepping = intent is not :run(_) or not next.velocity.is_zero()
+  if next.is_stepping { next.swing_legs() }
   next
 }
 

@@ -5,15 +5,16 @@ import widgets/tooltips
 import ./hud { Hud }
 import ./panels { Panel }
 import ./progress
-import ./rules/game { Game }
+import ./rules/recording { Recording }
 import ./session
 import ./stage { Stage }
 import ./star_views { StreetPicker }
 import ./steering
 
-// No handler saves anything itself. Only the passing of time does, once a game has reported a goal.
+// No handler saves anything itself. Only the passing of time does, once a recorded game has
+// reported a goal. One that's only foreseen, for the aiming line, won't do.
 claim before progress.count_goal(_, _) {
-  any Game.advance returned events { events.outcome is some(:goal) }
+  any Recording.play returned events { events.outcome is some(:goal) }
 }
 
 claim never uses progress.count_goal except [session.pass_time]

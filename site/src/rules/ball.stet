@@ -36,6 +36,11 @@ pub fn Ball.roll(self, blocks: [Block]) -> Roll {
 
   claim if result.bounce is none and not @velocity.is_zero() { after != @velocity }
 
+  // A bounce turns the ball back, along the street or across it, with its surface's share of speed.
+  claim if @is_free(blocks) and result.bounce is some(surface) {
+    turns_back(@velocity.x, after.x, surface) or turns_back(@velocity.y, after.y, surface)
+  }
+
   // Even at its top speed it's too big to jump a block, however thin.
   claim if is_within_top_speed(@velocity) {
     every block in blocks { not jumps(self, result.ball, block) }
@@ -59,6 +64,10 @@ fn Ball.rebound(self, surface: Surface, blocks: [Block]) -> Point {
   back = @velocity.scaled(-surface.bounce, 100)
   if along is none { return Point { x: @velocity.x, y: back.y } }
   if across is none { Point { x: back.x, y: @velocity.y } } else { back }
+}
+
+spec fn turns_back(before: Int, after: Int, surface: Surface) -> Bool {
+  before != 0 and (100 * after + surface.bounce * before).abs() < 100
 }
 
 pub spec fn Ball.is_free(self, blocks: [Block]) -> Bool {

@@ -6,6 +6,7 @@ import ./ground { Block, Surface }
 import ./player { Intent, Player, foot_reach }
 import ./point { Point, squared_distance }
 import ./traffic { Timetable, Traffic }
+import ./units { cm }
 
 const kickoff = Ball { position: Point.from_cm(260, 500) }
 
@@ -36,6 +37,9 @@ pub type Game {
   // The ball never goes faster than its top speed, and is never inside a wall, block or marker.
   claim is_within_top_speed(@ball.velocity)
   claim @ball.is_free(@blocks) and @goal.is_marked(@blocks)
+  // The player's foot is never far from their body, so they can't touch the ball from a distance.
+  claim @player.facing.x.abs() <= 30 * cm and @player.facing.y.abs() <= 30 * cm
+  claim @player.stride < 1000
   // A ball that's wholly over the line has ended the game. It's a goal just if the ball lies
   // between the markers, so such a ball is never called wide.
   claim is_over_line(@ball) == (@outcome is some(:goal | :wide))
@@ -97,6 +101,13 @@ pub fn Game.advance(edit self, intent: Intent) -> Events {
   claim if is_live and @ball != untouched {
     @player.front_foot != before.player.front_foot
       and @player.foot().is_within(foot_reach, before.ball.position)
+  }
+
+  // A foot comes forward only at the end of a whole stride, and that takes at least 11 ticks.
+  claim if result.is_step {
+    0 <= @player.stride <= before.player.stride + 85 - 1000
+  } else {
+    @player.stride <= before.player.stride + 85
   }
 
   // Such a foot does touch it, unless the child is lining up or isn't being steered.

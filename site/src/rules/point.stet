@@ -35,6 +35,13 @@ pub fn Point.scaled(self, numerator: Int, denominator: Int) -> Point {
 
 // Zero has no direction, so it stays zero.
 pub fn Point.with_length(self, length: Int) -> Point {
+  claim if length >= 0 { result.x.abs() <= length and result.y.abs() <= length }
+
+  proof if length >= 0 and not @is_zero() {
+    part_fits(@x, @length(), length)
+    part_fits(@y, @length(), length)
+  }
+
   if @is_zero() { self } else { @scaled(length, @length()) }
 }
 

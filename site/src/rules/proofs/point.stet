@@ -1,5 +1,5 @@
-// The arithmetic behind `Point.limited_to`. In each lemma, (x, y) is a point whose length rounds
-// down to `whole`, and it's being shortened to `limit`.
+// The arithmetic behind `Point.limited_to` and `Point.with_length`. In the lemmas, (x, y) is a
+// point whose length rounds down to `whole`, and it's being shortened to `limit`.
 part of point
 
 spec fn is_shortening(x: Int, y: Int, whole: Int, limit: Int) -> Bool {
@@ -80,4 +80,15 @@ proof fn squares_keep_order(small: Int, large: Int) {
   require small.abs() <= large
 
   claim small * small <= large * large
+}
+
+// This one holds for a point that's being lengthened too.
+proof fn part_fits(part: Int, whole: Int, limit: Int) {
+  require whole > 0 and limit >= 0 and part * part < (whole + 1) * (whole + 1)
+
+  claim (part * limit / whole).abs() <= limit
+
+  prove part.abs() <= whole
+
+  mul_monotonic(part.abs(), whole, limit)
 }

@@ -170,6 +170,8 @@ pub fn Game.advance(edit self, intent: Intent) -> Events {
   roll = @ball.roll(@blocks)
   @ball = roll.ball
   @tick += 1
+
+  // This is why a ball that lies between the markers is never called wide.
   proof crossing_is_clear_cut(@goal, @blocks, kicked, @ball)
   @outcome = match @goal.crossing(from, @ball.position) {
     some(:between) => :goal

@@ -87,8 +87,4 @@ proof fn part_fits(part: Int, whole: Int, limit: Int) {
   require whole > 0 and limit >= 0 and part * part < (whole + 1) * (whole + 1)
 
   claim (part * limit / whole).abs() <= limit
-
-  prove part.abs() <= whole
-
-  mul_monotonic(part.abs(), whole, limit)
 }

@@ -4,8 +4,9 @@ import ./vector { Vector, length_in_cm }
 
 pub const street_size = Vector(length_in_cm(street_length), length_in_cm(street_width))
 
-// How much shows beyond each end of the street, in centimeters.
+// How much shows beyond each end and side of the street, in centimeters.
 const end_margin = 70.0
+const side_margin = 140.0
 
 // Words don't shrink with a small street, so the room that they need around it is in pixels.
 const end_pixels = 12.0
@@ -22,10 +23,17 @@ pub fn Camera.overview(screen: Vector, panel_height: F64) -> Camera {
   is_upright = screen.y > screen.x
   room = Vector(screen.x, max(screen.y - panel_height, screen.y / 3.0))
   (along, across) = if is_upright { (room.y, room.x) } else { (room.x, room.y) }
-  length = min(along / (1.0 + 2.0 * end_margin / street_size.x), along - 2.0 * end_pixels)
-  width = min(across / 1.28, max(across - 2.0 * side_pixels, across * 0.7))
-  scale = min(length / street_size.x, width / street_size.y)
+  scale = min(
+    scale_to_fit(street_size.x, along, end_margin, end_pixels),
+    scale_to_fit(street_size.y, across, side_margin, side_pixels),
+  )
   Camera { scale, is_upright }.showing(street_size / 2.0, at: room / 2.0)
+}
+
+// Leaves both `margin` and `pixels` free at each end, but the pixels never take over 30% of the
+// room.
+fn scale_to_fit(length: F64, room: F64, margin: F64, pixels: F64) -> F64 {
+  min(room / (length + 2.0 * margin), max(room - 2.0 * pixels, 0.7 * room) / length)
 }
 
 // Fills the screen with the street's width, and keeps most of the view ahead of the play. When the

@@ -69,3 +69,7 @@ test "the view keeps up with every demo, and with the hardest kick into a pause"
     }
   }
 }
+
+test "the overview has a size even on a canvas with next to no room" (width: u8, height: u8) {
+  expect Camera.overview(Vector(F64(width), F64(height)) + 1.0, 150.0).scale > 0.0
+}

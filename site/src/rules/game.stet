@@ -38,7 +38,9 @@ pub type Game {
   claim is_within_top_speed(@ball.velocity)
   claim @ball.is_free(@blocks) and @goal.is_marked(@blocks)
   // The player's foot is never far from their body, so they can't touch the ball from a distance.
-  claim @player.facing.x.abs() <= 30 * cm and @player.facing.y.abs() <= 30 * cm
+  claim (@player.foot().x - @player.position.x).abs() <= 30 * cm
+    and (@player.foot().y - @player.position.y).abs() <= 30 * cm
+  // A stride is counted in thousandths, and a tick adds at most 85 of them.
   claim @player.stride < 1000
   // A ball that's wholly over the line has ended the game. It's a goal just if the ball lies
   // between the markers, so such a ball is never called wide.

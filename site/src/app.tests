@@ -40,7 +40,7 @@ test "standing still loses the ball, and trying again starts afresh" {
   set_time_limit(120s)
   tab = open_game()
   tab.click("Kick off")
-  expect verdict(tab) == "Dot got there first"
+  expect verdict(tab) == "Dot got there 2.3 s after the cart left"
   tab.press("enter")
   expect sign(tab) == "Handcart in 3.4 s"
 }

@@ -1,17 +1,9 @@
 // What shows over the street during play.
 import ./rules/traffic { pause_ticks }
-import ./rules/units { ticks_per_second }
 import ./session
 import ./stage
 import ./steering
-
-// It rounds up, so that it never shows 0.0 while there's time left.
-fn seconds_text(ticks: Int) -> Text {
-  tenths = (ticks * 10).ceil_div(ticks_per_second)
-  "{tenths / 10}.{tenths % 10} s"
-}
-
-expect [1, 60, 61].map(seconds_text) == ["0.1 s", "1.0 s", "1.1 s"]
+import ./story { seconds_text }
 
 pub view Hud() {
   match session.game.traffic() {

@@ -4,6 +4,7 @@ import ./progress
 import ./rules/stars { Star }
 import ./session
 import ./star_views { StarList }
+import ./story { describe_tackle }
 
 pub view Panel() {
   match session.phase {
@@ -21,7 +22,7 @@ pub view Panel() {
       button="Try again"
     />
     :over(:tackled(child)) => <Prompt
-      title="{child.title} got there first"
+      title={describe_tackle(child, session.game.timetable.timing(session.game.tick))}
       detail={session.street.tip}
       button="Try again"
     />

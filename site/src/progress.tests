@@ -45,7 +45,7 @@ test "choosing a street in the middle of play starts afresh, and a lost ball cou
   tab.click("Curbstone Way, 0 stars")
   expect heading(tab) == "Curbstone Way" and tab.is_focused("Kick off")
   tab.key_down("right")
-  expect verdict(tab) == "Otto got there first"
+  expect verdict(tab) == "Otto got there 4.5 s before the cart"
   expect tab.is_visible("0 goals") and tab.is_visible("Curbstone Way, 0 stars")
 }
 

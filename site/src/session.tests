@@ -4,7 +4,7 @@ import ./playing { open_game, verdict }
 import ./rules/fixtures { record, record_demo }
 import ./rules/player { jog_speed }
 import ./rules/point { Point }
-import ./story { story }
+import ./story { describe_tackle, story }
 
 with test_tabs
 
@@ -29,7 +29,7 @@ test "a straight jog up each street ends the same way in the browser" {
   tab.click("{jogged.name}, 0 stars")
   tab.key_down("right")
   expect verdict(tab) == match ended.outcome {
-    some(:tackled(child)) => "{child.title} got there first"
+    some(:tackled(child)) => describe_tackle(child, jogged.layout.timetable.timing(ended.tick))
     else => "Goal, in {native.touches()} touches!"
   }
 }

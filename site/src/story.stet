@@ -1,5 +1,8 @@
 // A recording in words, to go with its diagram.
+import ./rules/defender { Child }
 import ./rules/recording { Pause, Recording }
+import ./rules/traffic { Timing }
+import ./rules/units { ticks_per_second }
 import ./vector { length_in_cm }
 
 // Touches with nothing between them are told together.
@@ -23,3 +26,18 @@ pub fn describe_pause(recording: Recording, pause: Pause) -> Text {
   passed = recording.defenders_passed(pause)
   "pause: {meters.to_fixed(1)} m" + if passed == 0 { "" } else { " past {passed} frozen" }
 }
+
+pub fn describe_tackle(child: Child, timing: Timing) -> Text {
+  "{child.title} got there " + match timing {
+    :before_cart(ticks) => "{seconds_text(ticks)} before the cart"
+    :after_cart(ticks) => "{seconds_text(ticks)} after the cart left"
+  }
+}
+
+// It rounds up, and never says 0.0.
+pub fn seconds_text(ticks: Int) -> Text {
+  tenths = max(1, (ticks * 10).ceil_div(ticks_per_second))
+  "{tenths / 10}.{tenths % 10} s"
+}
+
+expect [0, 1, 60, 61].map(seconds_text) == ["0.1 s", "0.1 s", "1.0 s", "1.1 s"]

@@ -8,6 +8,9 @@ pub data Timetable { first: u16, gap: u16 }
 
 pub type Traffic = clear(ticks_to_cart: Int) | cart(ticks_in_street: Int)
 
+// How many ticks it is until a cart enters, or since one left.
+pub type Timing = before_cart(ticks: Int) | after_cart(ticks: Int)
+
 pub fn Timetable.traffic(self, tick: Int) -> Traffic {
   // A cart is in the street from the tick at which it's due, for just as long as it takes to cross.
   claim every number: Size {
@@ -25,6 +28,23 @@ pub fn Timetable.traffic(self, tick: Int) -> Traffic {
   if tick < @first { return :clear(@first - tick) }
   since_entry = (tick - @first) % @period()
   if since_entry < pause_ticks { :cart(since_entry) } else { :clear(@period() - since_entry) }
+}
+
+// How the end of a tick of play stands to the nearer cart, or to the coming one on a tie.
+pub fn Timetable.timing(self, tick: Int) -> Timing {
+  claim if tick <= @due(0) { result == :before_cart(@due(0) - tick) }
+  claim every number: Size {
+    spec since = tick - (@due(number) + pause_ticks)
+    spec until = @due(number + 1) - tick
+    if since > 0 and until >= 0 {
+      if since < until { result == :after_cart(since) } else { result == :before_cart(until) }
+    }
+  }
+
+  // The last tick of play ends just as the cart enters.
+  :clear(until) = @traffic(tick) else return :before_cart(0)
+  since = @gap - until
+  if tick > @first and since < until { :after_cart(since) } else { :before_cart(until) }
 }
 
 // The tick at which a cart enters, when `number` carts have come before it.

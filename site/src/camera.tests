@@ -62,7 +62,7 @@ test "the view keeps up with every demo, and with the hardest kick into a pause"
     for recording in recordings {
       var camera = Camera.overview(screen, 150.0)
       for frame in recording.frames {
-        (child, ball) = (in_cm(frame.player), in_cm(frame.ball))
+        (child, ball) = (in_cm(frame.player.position), in_cm(frame.ball.position))
         camera = camera.eased_toward(Camera.following(screen, child, ball), 1.0 / 60.0)
         expect is_in_sight(camera, screen, child) and is_in_sight(camera, screen, ball)
       }

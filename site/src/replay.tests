@@ -51,7 +51,7 @@ test "each street's diagram has the ball, touches, bounces and pauses of a nativ
   hold_replay_at(tab, native.last_tick())
   wait(2s)
   for mark in native.marks {
-    ball = native.frames[mark.tick].ball
+    ball = native.ball_at(mark.tick)
     expect match mark.what {
       :touch(_) => shows_around(diagram, "#fff8e8", ball, 23.0)
         and shows_around(diagram, "#263a37", ball, 30.0)
@@ -63,7 +63,7 @@ test "each street's diagram has the ball, touches, bounces and pauses of a nativ
 
   for tick in 0..=native.last_tick() by 40 {
     hold_replay_at(tab, tick)
-    expect diagram.shows("#ffffff", in_cm(native.frames[tick].ball))
+    expect diagram.shows("#ffffff", in_cm(native.ball_at(tick)))
   }
 }
 

@@ -17,7 +17,7 @@ const pink = "#ff9aa8"
 pub fn draw_diagram(pen: Pen, game: Game, recording: Recording, tick: Int) {
   pen.flood(slate)
   draw_plan(pen, game)
-  run = recording.frames[..tick + 1].map(frame => in_cm(frame.player))
+  run = recording.frames[..tick + 1].map(frame => in_cm(frame.player.position))
   pen.faded(0.45, () => pen.line(run, chalk, 4.0, dashes: [4.0, 20.0]))
   pen.line(ball_trail(recording, 0, tick), chalk, pen.pixels(3.0))
   for pause in recording.pauses() {
@@ -25,12 +25,10 @@ pub fn draw_diagram(pen: Pen, game: Game, recording: Recording, tick: Int) {
   }
 
   for mark in recording.marks {
-    if mark.tick <= tick {
-      draw_mark(pen, mark, in_cm(recording.frames[mark.tick].ball))
-    }
+    if mark.tick <= tick { draw_mark(pen, mark, in_cm(recording.ball_at(mark.tick))) }
   }
 
-  ball = in_cm(recording.frames[tick].ball)
+  ball = in_cm(recording.ball_at(tick))
   if tick == recording.last_tick() { draw_burst(pen, ball, 75.0, gold) }
   draw_ball(pen, ball)
 }
@@ -80,7 +78,7 @@ fn pause_caption(camera: Camera, recording: Recording, pause: Pause) -> Label? {
   // A tall or cramped screen has no room beside the street for the words, which are in the panel
   // too.
   if camera.is_upright or camera.origin.y < 3.4 * size * camera.scale { return none }
-  middle = in_cm(recording.frames[pause.from].ball.plus(recording.frames[pause.until].ball)) / 2.0
+  middle = in_cm(recording.ball_at(pause.from).plus(recording.ball_at(pause.until))) / 2.0
   is_odd = recording.pauses().count(other => other.from < pause.from) % 2 == 1
   center = Vector(
     middle.x.clamp(8.0 * size, street_size.x - 8.0 * size),

@@ -16,7 +16,7 @@ table noise(surface: Surface) -> Str {
 
 // Where the ball was at each tick from `from` to `until`.
 pub fn ball_trail(recording: Recording, from: Int, until: Int) -> List<Vector> {
-  recording.frames[from..until + 1].map(frame => in_cm(frame.ball))
+  recording.frames[from..until + 1].map(frame => in_cm(frame.ball.position))
 }
 
 pub fn draw_effects(pen: Pen, recording: Recording) {
@@ -24,7 +24,7 @@ pub fn draw_effects(pen: Pen, recording: Recording) {
     ended = if mark.what is :pause(pause) { pause.until } else { mark.tick }
     age = F64(recording.last_tick() - ended) / fade_ticks
     if age >= 1.0 { continue }
-    place = in_cm(recording.frames[mark.tick].ball)
+    place = in_cm(recording.ball_at(mark.tick))
     above = place + pen.camera.unturned(Vector(0.0, -45.0 - 40.0 * age))
     pen.faded(1.0 - age, () => match mark.what {
       :touch(_) => pen.ring(place, 18.0 + 30.0 * age, chalk, 5.0)

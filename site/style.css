@@ -92,21 +92,43 @@ canvas { display: block; width: 100%; height: 100%; touch-action: none; user-sel
 
 /* Under the street, between attempts. */
 .panel {
+  --edge: max(1.25rem, 50% - 42rem);
   position: absolute;
   inset: auto 0 0;
-  display: flex;
   align-items: center;
   gap: 0.6rem 2.25rem;
   max-height: 66%;
   overflow-y: auto;
-  padding: 1rem max(1.25rem, 50% - 42rem);
+  padding: 1rem var(--edge);
   border-top: 3px solid var(--ink);
   background: var(--paper);
 }
 
-.panel > :first-child { flex: 1; display: grid; gap: 0.55rem }
+.prompt { display: flex }
+.prompt > :first-child { flex: 1; display: grid; gap: 0.55rem }
 .panel h2 { margin: 0; font: 700 1.5rem var(--font-heading) }
 .panel p { margin: 0 }
+
+/* The key is on the slate, along the top of a diagram's panel. */
+.panel.review { display: grid; grid-template-columns: minmax(0, 1fr) auto; padding-top: 0; border-top: 0 }
+.review > .key, .review > .row { grid-column: 1 / -1 }
+.account { display: grid; gap: 0.2rem }
+
+.key {
+  display: flex;
+  flex-wrap: wrap;
+  justify-content: center;
+  gap: 0 1.3em;
+  margin: 0 calc(-1 * var(--edge));
+  padding: 0 0.5rem 0.3em;
+  border-bottom: 3px solid var(--ink);
+  color: var(--paper);
+  font-size: 0.85rem;
+  list-style: none;
+}
+
+.key li { display: flex; align-items: center; gap: 0.3em; margin: 0 }
+.key svg { width: 1.15em; height: 1.15em }
 
 .stars { display: grid; gap: 0.2rem; margin: 0; padding: 0; list-style: none }
 .stars li { margin: 0 }
@@ -114,7 +136,7 @@ canvas { display: block; width: 100%; height: 100%; touch-action: none; user-sel
 .stars .won { font-weight: 700 }
 .stars .won span { color: #d98300 }
 
-.story { display: flex; flex-wrap: wrap; margin: 0; padding: 0; list-style: none }
+.story { display: flex; flex-wrap: wrap; max-height: 2lh; overflow-y: auto; margin: 0; padding: 0; list-style: none }
 .story li { margin: 0 }
 .story li:not(:last-child)::after { content: "→"; margin-inline: 0.5em; color: #c8372a }
 
@@ -140,7 +162,8 @@ canvas { display: block; width: 100%; height: 100%; touch-action: none; user-sel
   .streets button { flex: 1; padding-inline: 0 }
   .goals { order: 2; font-size: 0.8rem }
   .stars { gap: 0; font-size: 0.85rem }
-  .panel { flex-direction: column; align-items: stretch; padding: 0.7rem 0.9rem }
+  .panel { --edge: 0.9rem; flex-direction: column; align-items: stretch; padding-block: 0.7rem }
+  .panel.review { grid-template-columns: minmax(0, 1fr); gap: 0.4rem }
   .panel h2 { font-size: 1.2rem }
   .sign, .touches { top: 0.4rem; bottom: auto; padding: 0 0.6rem; font-size: 0.95rem }
   .sign { left: auto; right: 0.75rem; translate: none }
@@ -151,15 +174,21 @@ canvas { display: block; width: 100%; height: 100%; touch-action: none; user-sel
   h1 { min-width: 0; white-space: normal; font-size: 0.95rem; line-height: 1.1 }
   .streets button { padding-inline: 0.3rem }
   .goals { font-size: 0.8rem }
-  .panel { display: grid; grid-template: auto 1fr / 3fr 2fr; align-items: start; gap: 0.3rem 1rem; padding-inline: 0.9rem }
-  .panel > :first-child { grid-row: span 2 }
+  .panel { --edge: 0.9rem; gap: 0.3rem 1rem }
+  .prompt { display: grid; grid-template: auto 1fr / 3fr 2fr; align-items: start }
+  .prompt > :first-child { grid-row: span 2 }
   .scrubber { flex-basis: 10rem }
+}
+
+@media (max-width: 1000px), (max-height: 480px) {
+  .key { column-gap: 0.8em; font-size: 0.7rem; line-height: 1.3 }
 }
 
 @media (max-height: 480px) {
   .game > header { padding-block: 0 }
   .panel { align-items: start; column-gap: 1rem; padding-block: 0.5rem; font-size: 0.8rem }
   .panel h2 { font-size: 1.05rem }
+  .review .stars { gap: 0; line-height: 1.3 }
   .controls { max-width: 15rem; font-size: 0.75rem }
   .sign, .touches { bottom: 0.3rem; padding-block: 0; font-size: 0.95rem }
 }

@@ -1,5 +1,5 @@
 // The panel under the street, which shows whenever the ball isn't in play.
-import ./goal_panel { GoalPanel }
+import ./diagram_panel { DiagramPanel }
 import ./progress
 import ./rules/stars { Star }
 import ./session
@@ -15,7 +15,7 @@ pub view Panel() {
       detail="This time even the ball waits."
       button="Carry on"
     />
-    :over(:goal) => <GoalPanel/>
+    :over(:goal) => <DiagramPanel/>
     :over(:wide) => <Prompt
       title="Wide!"
       detail="The whole ball has to cross between the two yellow crates."
@@ -30,7 +30,7 @@ pub view Panel() {
 }
 
 view Prompt(title: Str, detail: Str, button: Str) {
-  <section class="panel">
+  <section class="panel prompt">
     <div>
       <h2>{title}</h2>
       <p>{detail}</p>

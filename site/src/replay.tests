@@ -1,5 +1,5 @@
 import math { tau }
-import test_tabs { BrowserTab, TestColor, wait }
+import test_tabs { BrowserTab, TestColor, css, wait }
 import ./playing { Picture, canvas, open_game, open_sized, open_wide, verdict }
 import ./rules/fixtures { record_demo }
 import ./rules/point { Point }
@@ -65,6 +65,35 @@ test "each street's diagram has the ball, touches, bounces and pauses of a nativ
     hold_replay_at(tab, tick)
     expect diagram.shows("#ffffff", in_cm(native.ball_at(tick)))
   }
+}
+
+// At these ticks of this demo, nobody is wholly hidden by anyone else.
+test "a diagram has each child and each point that's chased, at the slider's moment"
+    with test_tabs {
+  set_time_limit(120s)
+  tab = open_wide()
+  tab.click("Curbstone Way, 0 stars")
+  tab.click("Show me how")
+  expect verdict(tab).starts_with("Like that")
+  wait(2s)
+  diagram = Picture.above_panel(tab)
+  for tick in [50, 100, 150] {
+    (native, _) = record_demo(streets[2], ticks: tick)
+    hold_replay_at(tab, tick)
+    expect shows_around(diagram, "#e2402f", native.player.position, 38.0)
+    for defender in native.defenders {
+      expect shows_around(diagram, "#3d7fe0", defender.position, 22.0)
+      expect shows_around(diagram, "#c9b3ff", defender.target, 24.0)
+    }
+
+    // Nobody is left behind where they started.
+    expect not shows_around(diagram, "#3d7fe0", Point.from_cm(1350, 500), 22.0)
+  }
+
+  expect tab.texts(css(".key li")) == [
+    "You", "Your run", "Defender", "Point chased", "Frozen defender", "Ball", "Ball in a pause",
+    "Touch", "Bounce", "Goal",
+  ]
 }
 
 fn hold_replay_at(tab: BrowserTab, tick: Int) {

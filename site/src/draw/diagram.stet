@@ -1,6 +1,7 @@
-// A goal, chalked on a slate as far as a given tick.
+// An attempt, chalked on a slate as far as a given tick.
 import math { tau }
 import ../camera { Camera, street_size }
+import ../rules/defender { Defender }
 import ../rules/game { Game }
 import ../rules/ground { Surface }
 import ../rules/recording { Mark, Pause, Recording }
@@ -8,25 +9,33 @@ import ../story { describe_pause }
 import ../vector { Vector, in_cm }
 import ./effects { ball_trail }
 import ./figures { draw_ball }
-import ./pen { Pen, chalk, frost, gold }
+import ./pen { Pen, chalk, frost, gold, scarlet }
 import ./road { draw_goal_line }
 
-const slate = "#263a37"
-const pink = "#ff9aa8"
+pub const slate = "#263a37"
+pub const pink = "#ff9aa8"
+pub const defender_blue = "#3d7fe0"
+pub const target_violet = "#c9b3ff"
 
 pub fn draw_diagram(pen: Pen, game: Game, recording: Recording, tick: Int) {
+  size = text_size(pen.camera)
   pen.flood(slate)
   draw_plan(pen, game)
   run = recording.frames[..tick + 1].map(frame => in_cm(frame.player.position))
-  pen.faded(0.45, () => pen.line(run, chalk, 4.0, dashes: [4.0, 20.0]))
+  pen.faded(0.45, () => pen.line(run, chalk, size / 9.0, dashes: [size / 10.0, size / 2.0]))
   pen.line(ball_trail(recording, 0, tick), chalk, pen.pixels(3.0))
-  for pause in recording.pauses() {
-    if pause.from <= tick { draw_pause(pen, recording, pause, tick) }
-  }
+  pauses = recording.pauses().filter(pause => pause.from <= tick)
+  for pause in pauses { draw_pause(pen, recording, pause, tick) }
 
+  // The player often stands on a touch, so they're larger than its mark, and go under it.
+  pen.disc(run[tick], size * 1.1, scarlet)
   for mark in recording.marks {
     if mark.tick <= tick { draw_mark(pen, mark, in_cm(recording.ball_at(mark.tick))) }
   }
+
+  is_frozen = pauses.any(pause => tick <= pause.until)
+  draw_defenders(pen, recording.frames[tick].defenders, is_frozen)
+  for defender in pauses.flat_map(pause => pause.frozen) { draw_cross(pen, defender) }
 
   ball = in_cm(recording.ball_at(tick))
   if tick == recording.last_tick() { draw_burst(pen, ball, 75.0, gold) }
@@ -58,15 +67,39 @@ fn draw_pause(pen: Pen, recording: Recording, pause: Pause, tick: Int) {
   roll = ball_trail(recording, pause.from, min(pause.until, tick))
   pen.faded(0.2, () => pen.line(roll, gold, size * 1.6))
   pen.line(roll, gold, pen.pixels(6.0))
-  for defender in pause.frozen {
-    place = in_cm(defender.position)
-    for arm in [Vector(0.45, 0.45), Vector(0.45, -0.45)] {
-      pen.line([place - arm * size, place + arm * size], frost, size / 4.0)
-    }
-  }
-
   if pause_caption(pen.camera, recording, pause) is some(caption) {
     pen.words(caption.text, caption.center, size, gold)
+  }
+}
+
+// A frozen defender has a cross in place of their initial.
+fn draw_defenders(pen: Pen, defenders: [Defender], is_frozen: Bool) {
+  size = text_size(pen.camera)
+  for defender in defenders {
+    (place, target) = (in_cm(defender.position), in_cm(defender.target))
+    pen.faded(0.6, () => pen.line([place, target], target_violet, pen.pixels(1.0)))
+    pen.ring(target, size * 0.6, target_violet, size / 5.0)
+  }
+
+  for defender in defenders {
+    place = in_cm(defender.position)
+    draw_counter(pen, place, defender_blue)
+    if not is_frozen {
+      pen.words(defender.child.title[..1], place, size * 0.85, chalk)
+    }
+  }
+}
+
+fn draw_counter(pen: Pen, place: Vector, color: Str) {
+  size = text_size(pen.camera)
+  pen.disc(place, size * 0.8, slate)
+  pen.disc(place, size * 0.7, color)
+}
+
+fn draw_cross(pen: Pen, defender: Defender) {
+  (place, size) = (in_cm(defender.position), text_size(pen.camera))
+  for arm in [Vector(0.45, 0.45), Vector(0.45, -0.45)] {
+    pen.line([place - arm * size, place + arm * size], frost, size / 4.0)
   }
 }
 
@@ -96,8 +129,7 @@ fn draw_mark(pen: Pen, mark: Mark, place: Vector) {
   size = text_size(pen.camera)
   match mark.what {
     :touch(number) => {
-      pen.disc(place, size * 0.8, slate)
-      pen.disc(place, size * 0.7, chalk)
+      draw_counter(pen, place, chalk)
       pen.words("{number}", place, size * 0.85, slate)
     }
     :bounce(surface) => {

@@ -1,29 +1,31 @@
-// The panel that goes with the replay of a goal.
+// The panel that goes with a diagram.
 import icons { Icon }
+import ./diagram_key { DiagramKey }
 import ./replay
 import ./rules/streets { streets }
 import ./session
 import ./star_views { StarList }
 import ./story { story }
 
-pub view GoalPanel() {
-  <section class="panel">
-    <div>
+pub view DiagramPanel() {
+  <section class="panel review">
+    <DiagramKey/>
+    <div class="account">
       opening = if session.is_demo { "Like that" } else { "Goal" }
       <h2>"{opening}, in {session.recording.touches().with_noun("touch", "touches")}!"</h2>
       <ol class="story" aria-label="How it was scored">
         for index, line in story(session.recording) key index { <li>{line}</li> }
       </ol>
-      <div class="row">
-        if session.is_demo {
-          <button class="primary" autofocus on.click={session.start_over()}>"Let me try"</button>
-        } else {
-          <WaysOn/>
-        }
-        <Scrubber last_tick={session.recording.last_tick()}/>
-      </div>
     </div>
     <StarList won={session.stars_earned}/>
+    <div class="row">
+      if session.is_demo {
+        <button class="primary" autofocus on.click={session.start_over()}>"Let me try"</button>
+      } else {
+        <WaysOn/>
+      }
+      <Scrubber last_tick={session.recording.last_tick()}/>
+    </div>
   </section>
 }
 

@@ -1,6 +1,7 @@
 // What the marks on a diagram mean.
-import ./draw/diagram { defender_blue, pink, slate, target_violet }
+import ./draw/diagram { defender_blue, miss_orange, pink, slate, target_violet }
 import ./draw/pen { chalk, frost, gold, scarlet }
+import ./rules/game { Outcome }
 
 // Each is a path in a square of 14, for the width of stroke that's given.
 table Shape | path: Str                                     | width: F64 {
@@ -13,7 +14,7 @@ table Shape | path: Str                                     | width: F64 {
   burst     | "M7 1v3M7 10v3M1 7h3M10 7h3M3 3l2 2M9 9l2 2M3 11l2 -2M9 5l2 -2" | 1.5
 }
 
-pub view DiagramKey() {
+pub view DiagramKey(outcome: Outcome) {
   <ul class="key" aria-label="Key" style.background-color={slate}>
     <Entry shape={:disc} color={scarlet} meaning="You"/>
     <Entry shape={:dots} color={chalk} meaning="Your run"/>
@@ -24,7 +25,11 @@ pub view DiagramKey() {
     <Entry shape={:band} color={gold} meaning="Ball in a pause"/>
     <Entry shape={:disc} color={chalk} meaning="Touch"/>
     <Entry shape={:burst} color={pink} meaning="Bounce"/>
-    <Entry shape={:burst} color={gold} meaning="Goal"/>
+    match outcome {
+      :goal => <Entry shape={:burst} color={gold} meaning="Goal"/>
+      :wide => <Entry shape={:ring} color={miss_orange} meaning="Wide"/>
+      :tackled(_) => <Entry shape={:ring} color={miss_orange} meaning="Tackle"/>
+    }
   </ul>
 }
 

@@ -2,27 +2,29 @@
 import icons { Icon }
 import ./diagram_key { DiagramKey }
 import ./replay
+import ./rules/game { Outcome }
 import ./rules/streets { streets }
 import ./session
 import ./star_views { StarList }
-import ./story { story }
+import ./story { headline, story }
 
-pub view DiagramPanel() {
+pub view DiagramPanel(outcome: Outcome) {
   <section class="panel review">
-    <DiagramKey/>
+    <DiagramKey outcome={outcome}/>
     <div class="account">
-      opening = if session.is_demo { "Like that" } else { "Goal" }
-      <h2>"{opening}, in {session.recording.touches().with_noun("touch", "touches")}!"</h2>
-      <ol class="story" aria-label="How it was scored">
+      <h2>{headline(outcome, session.game, session.recording, session.is_demo)}</h2>
+      <ol class="story" aria-label={if outcome is :goal { "How it was scored" } else { "What happened" }}>
         for index, line in story(session.recording) key index { <li>{line}</li> }
       </ol>
     </div>
-    <StarList won={session.stars_earned}/>
+    if outcome is :goal { <StarList won={session.stars_earned}/> }
     <div class="row">
       if session.is_demo {
         <button class="primary" autofocus on.click={session.start_over()}>"Let me try"</button>
-      } else {
+      } else if outcome is :goal {
         <WaysOn/>
+      } else {
+        <button class="primary" autofocus on.click={session.play()}>"Try again"</button>
       }
       <Scrubber last_tick={session.recording.last_tick()}/>
     </div>

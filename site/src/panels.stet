@@ -4,7 +4,9 @@ import ./progress
 import ./rules/stars { Star }
 import ./session
 import ./star_views { StarList }
-import ./story { describe_tackle }
+import ./story { headline }
+
+const wide_tip = "The whole ball has to cross between the two yellow crates."
 
 pub view Panel() {
   match session.phase {
@@ -15,15 +17,11 @@ pub view Panel() {
       detail="This time even the ball waits."
       button="Carry on"
     />
-    :over(:goal) => <DiagramPanel/>
-    :over(:wide) => <Prompt
-      title="Wide!"
-      detail="The whole ball has to cross between the two yellow crates."
-      button="Try again"
-    />
-    :over(:tackled(child)) => <Prompt
-      title={describe_tackle(child, session.game.timetable.timing(session.game.tick))}
-      detail={session.street.tip}
+    :over(:goal) => <DiagramPanel outcome={:goal}/>
+    :studying(miss) => <DiagramPanel outcome={miss}/>
+    :over(miss) => <Prompt
+      title={headline(miss, session.game, session.recording, session.is_demo)}
+      detail={if miss is :wide { wide_tip } else { session.street.tip }}
       button="Try again"
     />
   }
@@ -36,6 +34,9 @@ view Prompt(title: Str, detail: Str, button: Str) {
       <p>{detail}</p>
       <div class="row">
         <button class="primary" autofocus on.click={session.play()}>{button}</button>
+        if session.phase is :over(_) {
+          <button on.click={session.study_miss()}>"See what happened"</button>
+        }
         <button on.click={session.show_demo()}>"Show me how"</button>
       </div>
     </div>

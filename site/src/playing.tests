@@ -1,6 +1,8 @@
 // Steps and questions that the page tests share.
+import math { tau }
 import test_tabs { BrowserTab, TestColor, becomes_true, css, open_blank_tab, role, wait }
-import ./vector { Vector }
+import ./rules/point { Point }
+import ./vector { Vector, in_cm }
 
 pub fn canvas() -> Text { css("canvas") }
 
@@ -34,6 +36,15 @@ pub fn verdict(tab: BrowserTab) -> Text {
   expect becomes_true(30s, () => tab.is_visible(css("h2")))
   heading(tab)
 }
+
+pub const slider = "Moment of the replay"
+
+pub fn hold_replay_at(tab: BrowserTab, tick: Int) {
+  tab.type(slider, "{tick}")
+  wait(100ms)
+}
+
+pub fn story_lines(tab: BrowserTab) -> List<Text> { tab.texts(css(".story li")) }
 
 // The canvas, read by places in the street. A test works out the scale for itself, and doesn't ask
 // the camera.
@@ -73,4 +84,11 @@ pub fn Picture.shows(self, color: Str, place: Vector) -> Bool {
     wanted = color[at..at + 2].parse_digits(16) else panic("that isn't a color")
     (level - wanted).abs() <= 12
   })
+}
+
+// Marks overlap, so it's enough that one shows on some side.
+pub fn Picture.shows_around(self, color: Str, center: Point, radius: F64) -> Bool {
+  List
+    .filled_by(8, side => Vector.from_angle(F64(side) * tau / 8.0))
+    .any(direction => @shows(color, in_cm(center) + direction * radius))
 }

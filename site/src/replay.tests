@@ -1,6 +1,5 @@
-import math { tau }
-import test_tabs { BrowserTab, TestColor, css, wait }
-import ./playing { Picture, canvas, open_game, open_sized, open_wide, verdict }
+import test_tabs { TestColor, css, wait }
+import ./playing { Picture, canvas, hold_replay_at, open_game, open_sized, open_wide, verdict }
 import ./rules/fixtures { record_demo }
 import ./rules/point { Point }
 import ./rules/streets { streets }
@@ -31,13 +30,6 @@ test "a goal's diagram is gold for the pause, and follows the slider" with test_
   expect diagram.color_at(Vector(1450.0, 500.0)) == gold
 }
 
-// Marks overlap, so it's enough that one shows on some side.
-fn shows_around(diagram: Picture, color: Str, center: Point, radius: F64) -> Bool {
-  List
-    .filled_by(8, side => Vector.from_angle(F64(side) * tau / 8.0))
-    .any(direction => diagram.shows(color, in_cm(center) + direction * radius))
-}
-
 test "each street's diagram has the ball, touches, bounces and pauses of a native game"
     with test_tabs {
   set_time_limit(120s)
@@ -53,11 +45,11 @@ test "each street's diagram has the ball, touches, bounces and pauses of a nativ
   for mark in native.marks {
     ball = native.ball_at(mark.tick)
     expect match mark.what {
-      :touch(_) => shows_around(diagram, "#fff8e8", ball, 23.0)
-        and shows_around(diagram, "#263a37", ball, 30.0)
-      :bounce(_) => shows_around(diagram, "#ff9aa8", ball, 29.0)
+      :touch(_) =>
+        diagram.shows_around("#fff8e8", ball, 23.0) and diagram.shows_around("#263a37", ball, 30.0)
+      :bounce(_) => diagram.shows_around("#ff9aa8", ball, 29.0)
       :pause(pause) =>
-        pause.frozen.all(child => shows_around(diagram, "#8fdcff", child.position, 18.0))
+        pause.frozen.all(child => diagram.shows_around("#8fdcff", child.position, 18.0))
     }
   }
 
@@ -80,25 +72,20 @@ test "a diagram has each child and each point that's chased, at the slider's mom
   for tick in [50, 100, 150] {
     (native, _) = record_demo(streets[2], ticks: tick)
     hold_replay_at(tab, tick)
-    expect shows_around(diagram, "#e2402f", native.player.position, 38.0)
+    expect diagram.shows_around("#e2402f", native.player.position, 38.0)
     for defender in native.defenders {
-      expect shows_around(diagram, "#3d7fe0", defender.position, 22.0)
-      expect shows_around(diagram, "#c9b3ff", defender.target, 24.0)
+      expect diagram.shows_around("#3d7fe0", defender.position, 22.0)
+      expect diagram.shows_around("#c9b3ff", defender.target, 24.0)
     }
 
     // Nobody is left behind where they started.
-    expect not shows_around(diagram, "#3d7fe0", Point.from_cm(1350, 500), 22.0)
+    expect not diagram.shows_around("#3d7fe0", Point.from_cm(1350, 500), 22.0)
   }
 
   expect tab.texts(css(".key li")) == [
     "You", "Your run", "Defender", "Point chased", "Frozen defender", "Ball", "Ball in a pause",
     "Touch", "Bounce", "Goal",
   ]
-}
-
-fn hold_replay_at(tab: BrowserTab, tick: Int) {
-  tab.type("Moment of the replay", "{tick}")
-  wait(100ms)
 }
 
 // The ball's trail is far lower, so any gold that's this near the top is the caption's.

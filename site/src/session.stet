@@ -19,8 +19,9 @@ const aiming_pace = 0.3
 // For this long after an attempt ends, a press is likely to have been meant for the ball.
 const reaction_seconds = 0.6
 
-// A break is the player's own, and stops the ball too. A cart's pause is part of play.
-pub type Phase = ready | playing | on_break | over(Outcome)
+// A break is the player's own, and stops the ball too. A cart's pause is part of play. A goal has
+// its diagram as soon as it's over, and a miss has one while it's being studied.
+pub type Phase = ready | playing | on_break | over(Outcome) | studying(Outcome)
 
 pub var street_index = 0
 pub var phase = Phase.ready
@@ -37,6 +38,8 @@ var ticks_due = 0.0
 
 var seconds_over = 0.0
 pub live has_just_ended = @phase is :over(_) and @seconds_over < reaction_seconds
+
+pub live has_diagram = @phase is :over(:goal) | :studying(_)
 
 pub live street = streets[@street_index]
 pub live stars_earned = @street.challenge.stars_earned(@game, @recording)
@@ -71,6 +74,12 @@ pub fn show_demo() {
   @running_demo = Demo { moves: @street.solution }
 }
 
+pub fn study_miss() {
+  :over(outcome) = @phase else return
+  @phase = :studying(outcome)
+  replay.hold_at(@recording.last_tick())
+}
+
 pub fn take_break() {
   if @phase == :playing { @phase = :on_break }
   cancel_windup()
@@ -91,7 +100,7 @@ pub fn cancel_windup() {
 
 pub fn pass_time(seconds: F64, camera: Camera) {
   if @has_just_ended { @seconds_over += seconds }
-  if @phase == :over(:goal) { replay.pass_time(seconds) }
+  if @has_diagram { replay.pass_time(seconds) }
   if @phase != :playing { return }
   aim(seconds, camera)
   @ticks_due += pace() * seconds * F64(ticks_per_second)

@@ -34,7 +34,8 @@ fn animate(canvas: HTMLCanvasElement) {
     pen = Pen { context, camera: @camera }
     pen.look_through_camera(pixel_ratio())
     if replay.opacity < 1.0 and backdrop is some(painted) { draw_street(pen, painted) }
-    if session.phase == :over(:goal) { draw_goal(pen) }
+    if session.phase == :over(:goal) { draw_cheer(pen) }
+    if session.has_diagram { draw_replay(pen) }
   }
 }
 
@@ -54,7 +55,7 @@ fn draw_street(pen: Pen, backdrop: Backdrop) {
   if steering.stick is some(stick) { draw_stick(pen, stick) }
 }
 
-fn draw_goal(pen: Pen) {
+fn draw_cheer(pen: Pen) {
   pen.words(
     "Goal!",
     in_cm(session.game.ball.position) - Vector(450.0, 0.0),
@@ -62,6 +63,9 @@ fn draw_goal(pen: Pen) {
     gold,
     outline: ink,
   )
+}
+
+fn draw_replay(pen: Pen) {
   tick = replay.shown_tick(session.recording.last_tick())
   pen.faded(replay.opacity, () => draw_diagram(pen, session.game, session.recording, tick))
 }
@@ -90,7 +94,7 @@ fn press(event: PointerEvent) {
   steering.press_pointer(event)
   match session.phase {
     :playing => if not event.touch { session.hold_kick(@camera) }
-    :over(:goal) => {}
+    :over(:goal) | :studying(_) => {}
     :ready | :on_break | :over(_) => if not session.has_just_ended { session.play() }
   }
 }

@@ -1,5 +1,6 @@
 // A recording in words, to go with its diagram.
 import ./rules/defender { Child }
+import ./rules/game { Game, Outcome }
 import ./rules/recording { Pause, Recording }
 import ./rules/traffic { Timing }
 import ./rules/units { ticks_per_second }
@@ -25,6 +26,15 @@ pub fn describe_pause(recording: Recording, pause: Pause) -> Text {
   meters = length_in_cm(recording.distance_rolled(pause)) / 100.0
   passed = recording.defenders_passed(pause)
   "pause: {meters.to_fixed(1)} m" + if passed == 0 { "" } else { " past {passed} frozen" }
+}
+
+pub fn headline(outcome: Outcome, game: Game, recording: Recording, is_demo: Bool) -> Text {
+  opening = if is_demo { "Like that" } else { "Goal" }
+  match outcome {
+    :goal => "{opening}, in {recording.touches().with_noun("touch", "touches")}!"
+    :wide => "Wide!"
+    :tackled(child) => describe_tackle(child, game.timetable.timing(game.tick))
+  }
 }
 
 pub fn describe_tackle(child: Child, timing: Timing) -> Text {

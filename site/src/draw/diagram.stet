@@ -16,6 +16,7 @@ pub const slate = "#263a37"
 pub const pink = "#ff9aa8"
 pub const defender_blue = "#3d7fe0"
 pub const target_violet = "#c9b3ff"
+pub const miss_orange = "#ff8a3d"
 
 pub fn draw_diagram(pen: Pen, game: Game, recording: Recording, tick: Int) {
   size = text_size(pen.camera)
@@ -37,9 +38,14 @@ pub fn draw_diagram(pen: Pen, game: Game, recording: Recording, tick: Int) {
   draw_defenders(pen, recording.frames[tick].defenders, is_frozen)
   for defender in pauses.flat_map(pause => pause.frozen) { draw_cross(pen, defender) }
 
-  ball = in_cm(recording.ball_at(tick))
-  if tick == recording.last_tick() { draw_burst(pen, ball, 75.0, gold) }
-  draw_ball(pen, ball)
+  ending = in_cm(game.ball.position)
+  match game.outcome {
+    some(:tackled(child)) => draw_miss(pen, ending, child.title)
+    some(:wide) => draw_miss(pen, ending, "Wide")
+    else => if tick == recording.last_tick() { draw_burst(pen, ending, 75.0, gold) }
+  }
+
+  draw_ball(pen, in_cm(recording.ball_at(tick)))
 }
 
 // Lettering shrinks with the street, down to the smallest size that can be read.
@@ -123,6 +129,21 @@ fn pause_caption(camera: Camera, recording: Recording, pause: Pause) -> Label? {
 fn bounce_label(camera: Camera, surface: Surface, place: Vector) -> Label {
   outward = (place.y - street_size.y / 2.0).sign() * if camera.is_upright { 2.6 } else { 1.7 }
   Label { text: surface.name, center: place + Vector(0.0, outward * text_size(camera)) }
+}
+
+// This label goes toward the middle of the street, since a bounce's goes away from it.
+fn miss_label(camera: Camera, text: Str, place: Vector) -> Label {
+  size = text_size(camera)
+  inward = (if place.y < street_size.y / 2.0 { 1.0 } else { -1.0 })
+    * if camera.is_upright { 4.0 } else { 3.0 }
+  Label { text, center: Vector(max(place.x, size), place.y + inward * size) }
+}
+
+fn draw_miss(pen: Pen, place: Vector, text: Str) {
+  size = text_size(pen.camera)
+  pen.ring(place, size * 2.0, miss_orange, size / 4.0)
+  label = miss_label(pen.camera, text, place)
+  pen.words(label.text, label.center, size, miss_orange, outline: slate)
 }
 
 fn draw_mark(pen: Pen, mark: Mark, place: Vector) {

@@ -41,7 +41,7 @@ test "a caption is wholly on the screen, and only a tall or cramped one has none
   }
 }
 
-test "a bounce's label is wholly on the screen, in each corner of the pitch" (
+test "the label of a bounce or a miss is wholly on the screen, in each corner of the pitch" (
   width: u8,
   height: u8,
 ) {
@@ -51,5 +51,6 @@ test "a bounce's label is wholly on the screen, in each corner of the pitch" (
     Point.from_cm(3016, 984),
   ] {
     expect is_legible(bounce_label(overview(room), :wall, in_cm(place)), room)
+    expect is_legible(miss_label(overview(room), "Mabel", in_cm(place)), room)
   }
 }

@@ -140,8 +140,8 @@ canvas { display: block; width: 100%; height: 100%; touch-action: none; user-sel
 .story li { margin: 0 }
 .story li:not(:last-child)::after { content: "→"; margin-inline: 0.5em; color: #c8372a }
 
-.scrubber { display: flex; flex: 1 1 14rem; align-items: center; gap: 0.5rem; max-width: 30rem }
-.scrubber input { flex: 1; min-width: 0 }
+.scrubber { display: flex; flex: 1 1 20rem; align-items: center }
+.scrubber input { flex: 1; min-width: 0; margin-left: 0.5rem }
 
 .controls { display: grid; grid-template-columns: auto 1fr; gap: 0.35rem 0.75rem; max-width: 24rem; margin: 0; font-size: 0.85rem }
 .controls dt { color: inherit; font-weight: 700 }
@@ -177,11 +177,12 @@ canvas { display: block; width: 100%; height: 100%; touch-action: none; user-sel
   .panel { --edge: 0.9rem; gap: 0.3rem 1rem }
   .prompt { display: grid; grid-template: auto 1fr / 3fr 2fr; align-items: start }
   .prompt > :first-child { grid-row: span 2 }
-  .scrubber { flex-basis: 10rem }
 }
 
 @media (max-width: 1000px), (max-height: 480px) {
   .key { column-gap: 0.8em; font-size: 0.7rem; line-height: 1.3 }
+  .scrubber { flex-basis: 13rem }
+  .replay span { display: none }
 }
 
 @media (max-height: 480px) {

@@ -26,7 +26,7 @@ pub view DiagramPanel(outcome: Outcome) {
       } else {
         <button class="primary" autofocus on.click={session.play()}>"Try again"</button>
       }
-      <Scrubber last_tick={session.recording.last_tick()}/>
+      <Scrubber/>
     </div>
   </section>
 }
@@ -40,16 +40,38 @@ view WaysOn() {
   <button on.click={session.play()}>"Play again"</button>
 }
 
-view Scrubber(last_tick: Int) {
+view Scrubber() {
   <div class="scrubber">
-    <button class="ghost" on.click={replay.rewind()}><Icon name={icons.play}/>"Replay"</button>
+    <button class="ghost replay" aria-label="Replay" on.click={replay.rewind()}>
+      <Icon name={icons.play}/>
+      <span>"Replay"</span>
+    </button>
+    <Step label="Previous touch, bounce or pause" to={session.recording.mark_before(session.shown_tick)}>
+      <Icon name={icons.skip_back}/>
+    </Step>
+    <Step label="Next touch, bounce or pause" to={session.recording.mark_after(session.shown_tick)}>
+      <Icon name={icons.skip_forward}/>
+    </Step>
     <input
       type="range"
       aria-label="Moment of the replay"
       min="0"
-      max={last_tick}
-      value={replay.shown_tick(last_tick)}
+      max={session.recording.last_tick()}
+      value={session.shown_tick}
       on.input={replay.hold_at(value)}
     />
   </div>
+}
+
+// With nowhere to go it's only marked as disabled, so that it keeps the keyboard's focus.
+view Step(label: Str, to: Int?, children: view()) {
+  <button
+    class="ghost icon"
+    aria-label={label}
+    data-tip={label}
+    aria-disabled={to is none}
+    on.click={if to is some(tick) { replay.hold_at(tick) }}
+  >
+    children()
+  </button>
 }

@@ -1,5 +1,7 @@
 import test_tabs { TestColor, css, wait }
-import ./playing { Picture, canvas, hold_replay_at, open_game, open_sized, open_wide, verdict }
+import ./playing {
+  Picture, canvas, hold_replay_at, open_game, open_sized, open_wide, slider, verdict,
+}
 import ./rules/fixtures { record_demo }
 import ./rules/point { Point }
 import ./rules/streets { streets }
@@ -101,4 +103,29 @@ test "a pause's caption is on the screen of a small laptop" with test_tabs {
   })
 
   expect rows.size >= 4 and rows[0] > 0.0
+}
+
+test "two buttons step through the touches and the start of the pause, by click or key"
+    with test_tabs {
+  set_time_limit(120s)
+  (previous, next) = ("Previous touch, bounce or pause", "Next touch, bounce or pause")
+  tab = open_game()
+  tab.click("High Street, 0 stars")
+  tab.click("Show me how")
+  expect verdict(tab) == "Like that, in 5 touches!"
+  hold_replay_at(tab, 0)
+  expect tab.is_disabled(previous) and not tab.is_disabled(next)
+  for stop in [13, 28, 43, 87, 174, 190] {
+    tab.click(next)
+    wait(200ms)
+    expect tab.value(slider) == "{stop}"
+  }
+
+  expect tab.is_disabled(next) and tab.is_focused(next)
+  hold_replay_at(tab, 412)
+  tab.focus(previous)
+  for stop in [190, 174, 87, 43, 28, 13, 13] {
+    tab.press("enter")
+    expect tab.value(slider) == "{stop}"
+  }
 }

@@ -40,6 +40,7 @@ var seconds_over = 0.0
 pub live has_just_ended = @phase is :over(_) and @seconds_over < reaction_seconds
 
 pub live has_diagram = @phase is :over(:goal) | :studying(_)
+pub live shown_tick = replay.shown_tick(@recording.last_tick())
 
 pub live street = streets[@street_index]
 pub live stars_earned = @street.challenge.stars_earned(@game, @recording)

@@ -66,7 +66,7 @@ fn draw_cheer(pen: Pen) {
 }
 
 fn draw_replay(pen: Pen) {
-  tick = replay.shown_tick(session.recording.last_tick())
+  tick = session.shown_tick
   pen.faded(replay.opacity, () => draw_diagram(pen, session.game, session.recording, tick))
 }
 

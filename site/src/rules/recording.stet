@@ -99,6 +99,15 @@ pub fn Recording.retry_tick(self) -> Int {
   max(0, touch.tick - ticks_per_second)
 }
 
+// The nearest tick before this one that has a touch, a bounce or the start of a pause.
+pub fn Recording.mark_before(self, tick: Int) -> Int? {
+  @marks.map(mark => mark.tick).filter(other => other < tick).max()
+}
+
+pub fn Recording.mark_after(self, tick: Int) -> Int? {
+  @marks.map(mark => mark.tick).filter(other => other > tick).min()
+}
+
 pub fn Recording.is_practice(self) -> Bool { @practice_from is not none }
 pub fn Recording.ball_at(self, tick: Int) -> Point { @frames[tick].ball.position }
 pub fn Recording.last_tick(self) -> Int { @frames.size - 1 }

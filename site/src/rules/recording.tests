@@ -90,3 +90,14 @@ test "the last touch is retried from a second before it, or else from the kickof
   expect record(guarded_street(9000), [(400, hard_kick)]).1.retry_tick() == 0
   expect record(guarded_street(100), [(400, stand)]).1.retry_tick() == 0
 }
+
+// The kick is at 12, the pause starts at 20, and the ball meets the wall during it.
+test "a step goes to the nearest touch, bounce or pause, and there's none beyond the last" {
+  (_, recording) =
+    record(guarded_street(20), [(13, :kick(Point { x: 3000, y: -15_000 })), (99, stand)])
+  [12, 20, bounce] =
+    recording.marks.map(mark => mark.tick) else panic("there should be three marks")
+  ticks = [0, 12, 13, 20, bounce, 112]
+  expect ticks.map(tick => recording.mark_after(tick)) == [12, 20, 20, bounce, none, none]
+  expect ticks.map(tick => recording.mark_before(tick)) == [none, none, 12, 12, 20, bounce]
+}

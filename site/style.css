@@ -33,6 +33,10 @@ canvas { display: block; width: 100%; height: 100%; touch-action: none; user-sel
 .tools, .streets { display: flex }
 .goals { min-width: 4.5em; margin: 0; font-weight: 700; text-align: center }
 
+.practicing { background: #d9f0cf }
+.practice { margin: 0 }
+.practice b { padding: 0.15em 0.7em; border-radius: 1em; background: #2c6b3a; color: var(--paper) }
+
 .streets button {
   display: grid;
   justify-items: center;
@@ -106,7 +110,7 @@ canvas { display: block; width: 100%; height: 100%; touch-action: none; user-sel
 
 .prompt { display: flex }
 .prompt > :first-child { flex: 1; display: grid; gap: 0.55rem }
-.panel h2 { margin: 0; font: 700 1.5rem var(--font-heading) }
+.panel h2 { margin: 0; font: 700 1.5rem var(--font-heading); text-wrap: wrap }
 .panel p { margin: 0 }
 
 /* The key is on the slate, along the top of a diagram's panel. */
@@ -140,6 +144,9 @@ canvas { display: block; width: 100%; height: 100%; touch-action: none; user-sel
 .story li { margin: 0 }
 .story li:not(:last-child)::after { content: "→"; margin-inline: 0.5em; color: #c8372a }
 
+/* It has room for either of its labels, so that the slider stays put under a finger. */
+.play-on { min-width: 10.5em }
+
 .scrubber { display: flex; flex: 1 1 20rem; align-items: center }
 .scrubber input { flex: 1; min-width: 0; margin-left: 0.5rem }
 
@@ -165,6 +172,7 @@ canvas { display: block; width: 100%; height: 100%; touch-action: none; user-sel
   .panel { --edge: 0.9rem; flex-direction: column; align-items: stretch; padding-block: 0.7rem }
   .panel.review { grid-template-columns: minmax(0, 1fr); gap: 0.4rem }
   .panel h2 { font-size: 1.2rem }
+  .review h2 { font-size: 1.05rem }
   .sign, .touches { top: 0.4rem; bottom: auto; padding: 0 0.6rem; font-size: 0.95rem }
   .sign { left: auto; right: 0.75rem; translate: none }
 }
@@ -177,11 +185,20 @@ canvas { display: block; width: 100%; height: 100%; touch-action: none; user-sel
   .panel { --edge: 0.9rem; gap: 0.3rem 1rem }
   .prompt { display: grid; grid-template: auto 1fr / 3fr 2fr; align-items: start }
   .prompt > :first-child { grid-row: span 2 }
+  .prompt .row { flex-wrap: nowrap; white-space: nowrap }
 }
 
 @media (max-width: 1000px), (max-height: 480px) {
   .key { column-gap: 0.8em; font-size: 0.7rem; line-height: 1.3 }
+  .panel .row { gap: 0.2rem 0.35rem }
+  .panel .row > button { padding-inline: 0.55rem; font-size: 0.85rem }
+  .panel.review { padding-bottom: 0.4rem; font-size: 0.85rem; line-height: 1.3 }
+  .review .stars { gap: 0; line-height: inherit }
+  .review .row button, .review input { height: 2.25rem; min-height: 0 }
+  .account { gap: 0 }
   .scrubber { flex-basis: 13rem }
+  .practicing h1 { position: absolute; clip-path: inset(50%) }
+  .practice { flex: 1 }
   .replay span { display: none }
 }
 
@@ -189,7 +206,7 @@ canvas { display: block; width: 100%; height: 100%; touch-action: none; user-sel
   .game > header { padding-block: 0 }
   .panel { align-items: start; column-gap: 1rem; padding-block: 0.5rem; font-size: 0.8rem }
   .panel h2 { font-size: 1.05rem }
-  .review .stars { gap: 0; line-height: 1.3 }
+  .panel.review, .panel .row > button { font-size: 0.8rem }
   .controls { max-width: 15rem; font-size: 0.75rem }
   .sign, .touches { bottom: 0.3rem; padding-block: 0; font-size: 0.95rem }
 }

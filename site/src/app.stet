@@ -12,9 +12,11 @@ import ./star_views { StreetPicker }
 import ./steering
 
 // No handler saves anything itself. Only the passing of time does, once a recorded game has
-// reported a goal. One that's only foreseen, for the aiming line, won't do.
+// reported a goal. One that's only foreseen, for the aiming line, won't do, and nor will practice.
 claim before progress.count_goal(_, _) {
-  any Recording.play returned events { events.outcome is some(:goal) }
+  any Recording.play(recording, _, _) returned events {
+    events.outcome is some(:goal) and recording.practice_from is none
+  }
 }
 
 claim never uses progress.count_goal except [session.pass_time]
@@ -77,8 +79,9 @@ view Page() {
     on.keyup={release_key(event)}
     on.pointerdown={steering.choose_pointer(event)}
   >
-    <header>
+    <header class.practicing={session.is_practice}>
       <h1>"Hold On for the Handcart"</h1>
+      if session.is_practice { <p class="practice"><b>"Practice"</b></p> }
       <StreetPicker/>
       <p class="goals">{progress.tally.goals.with_noun("goal")}</p>
       <Tools/>

@@ -8,6 +8,12 @@ import ./session
 import ./star_views { StarList }
 import ./story { headline, story }
 
+const star_counts: List<Text> = ["no stars", "one star", "two stars", "three stars"]
+
+pub fn retry_label(is_practice: Bool) -> Str {
+  if is_practice { "Again from there" } else { "Try again" }
+}
+
 pub view DiagramPanel(outcome: Outcome) {
   <section class="panel review">
     <DiagramKey outcome={outcome}/>
@@ -16,16 +22,22 @@ pub view DiagramPanel(outcome: Outcome) {
       <ol class="story" aria-label={if outcome is :goal { "How it was scored" } else { "What happened" }}>
         for index, line in story(session.recording) key index { <li>{line}</li> }
       </ol>
+      if outcome is :goal and session.is_practice {
+        <p>"It would have won {star_counts[session.stars_earned.size]}."</p>
+      }
     </div>
-    if outcome is :goal { <StarList won={session.stars_earned}/> }
+    if outcome is :goal { <StarList won={session.stars_earned} is_practice={session.is_practice}/> }
     <div class="row">
       if session.is_demo {
         <button class="primary" autofocus on.click={session.start_over()}>"Let me try"</button>
-      } else if outcome is :goal {
+      } else if outcome is :goal and not session.is_practice {
         <WaysOn/>
       } else {
-        <button class="primary" autofocus on.click={session.play()}>"Try again"</button>
+        <button class="primary" autofocus on.click={session.play()}>{retry_label(session.is_practice)}</button>
       }
+      <button class="play-on" on.click={session.play_on()}>
+        if session.is_ending_shown { "Retry the last touch" } else { "Play on from here" }
+      </button>
       <Scrubber/>
     </div>
   </section>

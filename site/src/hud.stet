@@ -1,19 +1,20 @@
 // What shows over the street during play.
-import ./rules/traffic { pause_ticks }
 import ./session
 import ./stage
 import ./steering
-import ./story { seconds_text }
+import ./story { describe_traffic }
 
 pub view Hud() {
-  match session.game.traffic() {
-    :clear(ticks) => <p role="timer" class="sign" class.soon={ticks <= 90}>
-      "Handcart in {seconds_text(ticks)}"
-    </p>
-    :cart(ticks) => <p role="timer" class="sign frozen">
-      "Hold on! {seconds_text(pause_ticks - ticks)}"
-    </p>
-  }
+  traffic = session.game.traffic()
+
+  <p
+    role="timer"
+    class="sign"
+    class.soon={traffic is :clear(ticks) and ticks <= 90}
+    class.frozen={traffic is :cart(_)}
+  >
+    {describe_traffic(traffic)}
+  </p>
   <p class="touches">{session.recording.touches().with_noun("touch", "touches")}</p>
   if session.is_demo {
     <button class="primary my-turn" on.click={session.start_over()}>"Let me try"</button>

@@ -1,5 +1,5 @@
 import test_tabs { BrowserTab, css, wait }
-import ./playing { open_game, open_on_phone, verdict }
+import ./playing { open_game, open_on_phone, play_on_from, verdict, watch_demo }
 
 with test_tabs
 
@@ -43,5 +43,23 @@ test "every control is on the screen in any window, before a kickoff and after a
 
   // This street has the longest tip.
   tab.click("Curbstone Way, 0 stars")
+  expect misfits(tab) == []
+}
+
+test "every control is on the screen in any window, after a miss and all through practice" {
+  set_time_limit(120s)
+  tab = if each(true, false) { open_on_phone() } else { open_game() }
+  watch_demo(tab, "High Street")
+  expect misfits(tab) == []
+  play_on_from(tab, 411)
+  expect misfits(tab) == []
+  tab.click("Carry on")
+  expect verdict(tab).starts_with("Practice goal")
+  expect misfits(tab) == []
+  play_on_from(tab, 100)
+  tab.click("Carry on")
+  expect verdict(tab).starts_with("Nell got there")
+  expect misfits(tab) == []
+  tab.click("See what happened")
   expect misfits(tab) == []
 }

@@ -1,10 +1,10 @@
 // The panel under the street, which shows whenever the ball isn't in play.
-import ./diagram_panel { DiagramPanel }
+import ./diagram_panel { DiagramPanel, retry_label }
 import ./progress
 import ./rules/stars { Star }
 import ./session
 import ./star_views { StarList }
-import ./story { headline }
+import ./story { describe_traffic, headline }
 
 const wide_tip = "The whole ball has to cross between the two yellow crates."
 
@@ -12,6 +12,11 @@ pub view Panel() {
   match session.phase {
     :playing => {}
     :ready => <Prompt title={session.street.name} detail={session.street.tip} button="Kick off"/>
+    :on_break if session.recording.practice_from is some(tick) and tick == session.game.tick => <Prompt
+      title="Ready to play on"
+      detail="{session.recording.touches().with_noun("touch", "touches")} so far. {describe_traffic(session.game.traffic())}"
+      button="Carry on"
+    />
     :on_break => <Prompt
       title="Taking a break"
       detail="This time even the ball waits."
@@ -22,7 +27,7 @@ pub view Panel() {
     :over(miss) => <Prompt
       title={headline(miss, session.game, session.recording, session.is_demo)}
       detail={if miss is :wide { wide_tip } else { session.street.tip }}
-      button="Try again"
+      button={retry_label(session.is_practice)}
     />
   }
 }

@@ -44,6 +44,17 @@ pub fn hold_replay_at(tab: BrowserTab, tick: Int) {
   wait(100ms)
 }
 
+pub fn watch_demo(tab: BrowserTab, street: Str) {
+  tab.click("{street}, 0 stars")
+  tab.click("Show me how")
+  expect verdict(tab).starts_with("Like that")
+}
+
+pub fn play_on_from(tab: BrowserTab, tick: Int) {
+  hold_replay_at(tab, tick)
+  tab.click("Play on from here")
+}
+
 pub fn story_lines(tab: BrowserTab) -> List<Text> { tab.texts(css(".story li")) }
 
 // The canvas, read by places in the street. A test works out the scale for itself, and doesn't ask

@@ -41,6 +41,8 @@ pub live has_just_ended = @phase is :over(_) and @seconds_over < reaction_second
 
 pub live has_diagram = @phase is :over(:goal) | :studying(_)
 pub live shown_tick = replay.shown_tick(@recording.last_tick())
+pub live is_ending_shown = @shown_tick == @recording.last_tick()
+pub live is_practice = @recording.is_practice()
 
 pub live street = streets[@street_index]
 pub live stars_earned = @street.challenge.stars_earned(@game, @recording)
@@ -53,18 +55,36 @@ pub fn choose_street(index: Int) {
   @street_index = index
   @game = Game(@street.layout)
   @recording = Recording(@game)
+  wait_for_player(:ready)
+}
+
+// From the diagram's moment. At its very end the game is over, so that retries the last touch.
+pub fn play_on() {
+  practice_from(if @is_ending_shown { @recording.retry_tick() } else { @shown_tick })
+}
+
+fn practice_from(tick: Int) {
+  @recording.rewind(edit @game, tick)
+  wait_for_player(:on_break)
+}
+
+fn wait_for_player(waiting: Phase) {
   @next_kick = :idle
   @running_demo = none
   @ticks_due = 0.0
-  @phase = :ready
+  @phase = waiting
   replay.reset()
 }
 
 pub fn start_over() { choose_street(@street_index) }
 
-// Carries on after a break, and otherwise starts the street afresh.
+// Carries on after a break, goes back to where practice began, or else starts the street afresh.
 pub fn play() {
-  if @phase != :on_break { start_over() }
+  if @phase != :on_break {
+    if @recording.practice_from is some(tick) { return practice_from(tick) }
+    start_over()
+  }
+
   @phase = :playing
   Window.focus("street")
 }
@@ -148,5 +168,7 @@ fn finish(outcome: Outcome) {
   @phase = :over(outcome)
   @seconds_over = 0.0
   @next_kick = :idle
-  if outcome == :goal and not @is_demo { progress.count_goal(@street.name, @stars_earned) }
+  if outcome == :goal and not @is_demo and not @recording.is_practice() {
+    progress.count_goal(@street.name, @stars_earned)
+  }
 }

@@ -22,11 +22,13 @@ pub view StreetPicker() {
   </nav>
 }
 
-pub view StarList(won: List<Star>) {
+pub view StarList(won: List<Star>, is_practice: Bool = false) {
+  won_label = if is_practice { "Would have won" } else { "Won" }
+
   <ul class="stars">
     for star in Star.all {
       <li class.won={won.has(star)}>
-        <span role="img" aria-label={if won.has(star) { "Won" } else { "Not won" }}>
+        <span role="img" aria-label={if won.has(star) { won_label } else { "Not won" }}>
           if won.has(star) { "★" } else { "☆" }
         </span>
         " {session.street.challenge.describe(star)}"

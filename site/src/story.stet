@@ -2,7 +2,7 @@
 import ./rules/defender { Child }
 import ./rules/game { Game, Outcome }
 import ./rules/recording { Pause, Recording }
-import ./rules/traffic { Timing }
+import ./rules/traffic { Timing, Traffic, pause_ticks }
 import ./rules/units { ticks_per_second }
 import ./vector { length_in_cm }
 
@@ -29,7 +29,7 @@ pub fn describe_pause(recording: Recording, pause: Pause) -> Text {
 }
 
 pub fn headline(outcome: Outcome, game: Game, recording: Recording, is_demo: Bool) -> Text {
-  opening = if is_demo { "Like that" } else { "Goal" }
+  opening = if is_demo { "Like that" } else if recording.is_practice() { "Practice goal" } else { "Goal" }
   match outcome {
     :goal => "{opening}, in {recording.touches().with_noun("touch", "touches")}!"
     :wide => "Wide!"
@@ -44,8 +44,15 @@ pub fn describe_tackle(child: Child, timing: Timing) -> Text {
   }
 }
 
+pub fn describe_traffic(traffic: Traffic) -> Text {
+  match traffic {
+    :clear(ticks) => "Handcart in {seconds_text(ticks)}"
+    :cart(ticks) => "Hold on! {seconds_text(pause_ticks - ticks)}"
+  }
+}
+
 // It rounds up, and never says 0.0.
-pub fn seconds_text(ticks: Int) -> Text {
+fn seconds_text(ticks: Int) -> Text {
   tenths = max(1, (ticks * 10).ceil_div(ticks_per_second))
   "{tenths / 10}.{tenths % 10} s"
 }

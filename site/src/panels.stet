@@ -60,11 +60,18 @@ view Controls() {
     <dd>
       "Hold "<kbd>"Space"</kbd>" or the mouse button, steer to aim, and let go at the right weight"
     </dd>
+    <YellowHelp/>
   </dl>
   <dl class="controls for-touch">
     <dt>"Dribble"</dt>
     <dd>"Drag anywhere. Further is faster."</dd>
     <dt>"Kick"</dt>
     <dd>"Hold the red button, aim with another finger, and let go."</dd>
+    <YellowHelp/>
   </dl>
+}
+
+view YellowHelp() {
+  <dt>"Yellow"</dt>
+  <dd>"Where a kick rolls in a pause"</dd>
 }

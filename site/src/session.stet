@@ -4,7 +4,7 @@ import ./kick { Kick, Windup }
 import ./progress
 import ./replay
 import ./rules/demo { Demo }
-import ./rules/foresight { strike_point }
+import ./rules/foresight { next_strike }
 import ./rules/game { Game, Outcome }
 import ./rules/player { Intent, sprint_speed }
 import ./rules/recording { Recording }
@@ -136,7 +136,7 @@ pub fn pass_time(seconds: F64, camera: Camera) {
 fn aim(seconds: F64, camera: Camera) {
   :held(before) = @next_kick else return
   var windup = Windup { ..before, seconds: before.seconds + seconds }
-  match steering.toward_mouse(camera, in_cm(strike_point(@game) else @game.ball.position)) {
+  match steering.toward_mouse(camera, in_cm(next_strike(@game)?.position else @game.ball.position)) {
     some(direction) => windup.angle = direction.angle()
     none => windup.turn_toward(heading(camera), seconds)
   }

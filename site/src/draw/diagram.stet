@@ -24,6 +24,8 @@ pub fn draw_diagram(pen: Pen, game: Game, recording: Recording, tick: Int) {
   draw_plan(pen, game)
   run = recording.frames[..tick + 1].map(frame => in_cm(frame.player.position))
   pen.faded(0.45, () => pen.line(run, chalk, size / 9.0, dashes: [size / 10.0, size / 2.0]))
+  defenders = recording.frames[tick].defenders
+  for defender in defenders { draw_chase(pen, defender) }
   pen.line(ball_trail(recording, 0, tick), chalk, pen.pixels(3.0))
   pauses = recording.pauses().filter(pause => pause.from <= tick)
   for pause in pauses { draw_pause(pen, recording, pause, tick) }
@@ -35,7 +37,7 @@ pub fn draw_diagram(pen: Pen, game: Game, recording: Recording, tick: Int) {
   }
 
   is_frozen = pauses.any(pause => tick <= pause.until)
-  draw_defenders(pen, recording.frames[tick].defenders, is_frozen)
+  draw_defenders(pen, defenders, is_frozen)
   for defender in pauses.flat_map(pause => pause.frozen) { draw_cross(pen, defender) }
 
   ending = in_cm(game.ball.position)
@@ -78,13 +80,16 @@ fn draw_pause(pen: Pen, recording: Recording, pause: Pause, tick: Int) {
   }
 }
 
+fn draw_chase(pen: Pen, defender: Defender) {
+  way = [in_cm(defender.position), in_cm(defender.target)]
+  pen.faded(0.6, () => pen.line(way, target_violet, pen.pixels(1.0)))
+}
+
 // A frozen defender has a cross in place of their initial.
 fn draw_defenders(pen: Pen, defenders: [Defender], is_frozen: Bool) {
   size = text_size(pen.camera)
   for defender in defenders {
-    (place, target) = (in_cm(defender.position), in_cm(defender.target))
-    pen.faded(0.6, () => pen.line([place, target], target_violet, pen.pixels(1.0)))
-    pen.ring(target, size * 0.6, target_violet, size / 5.0)
+    pen.ring(in_cm(defender.target), size * 0.6, target_violet, size / 5.0)
   }
 
   for defender in defenders {

@@ -1,5 +1,6 @@
-import test_tabs { BrowserTab, css, wait }
-import ./playing { open_game, open_on_phone, play_on_from, verdict, watch_demo }
+import test_tabs { BoundingBox, BrowserTab, TestColor, css, wait }
+import ./playing { canvas, open_game, open_on_phone, play_on_from, verdict, watch_demo }
+import ./vector { Vector }
 
 with test_tabs
 
@@ -62,4 +63,64 @@ test "every control is on the screen in any window, after a miss and all through
   expect misfits(tab) == []
   tab.click("See what happened")
   expect misfits(tab) == []
+}
+
+fn overlap(a: BoundingBox, b: BoundingBox) -> Bool {
+  min(a.x + a.width, b.x + b.width) - max(a.x, b.x) > 0.5
+    and min(a.y + a.height, b.y + b.height) - max(a.y, b.y) > 0.5
+}
+
+// Finds the street's two ends on the slate above the panel, and from those its corners.
+fn street_box(tab: BrowserTab) -> BoundingBox {
+  stage = tab.bounding_box(canvas())
+  middle = Vector(stage.width, tab.bounding_box(css(".panel")).y - stage.y) / 2.0
+  (along, across) = if stage.height > stage.width {
+    (Vector(0.0, 1.0), Vector(1.0, 0.0))
+  } else {
+    (Vector(1.0, 0.0), Vector(0.0, 1.0))
+  }
+
+  var reach = middle.x * along.x + middle.y * along.y - 2.0
+  expect is_slate(tab, middle + along * reach) and is_slate(tab, middle - along * reach)
+  while is_slate(tab, middle - along * reach) { reach -= 2.0 }
+  half = along * reach + across * (reach / 3.3)
+  expect not is_slate(tab, middle - half * 0.97) and not is_slate(tab, middle + half * 0.97)
+  corner = middle - half + Vector(stage.x, stage.y)
+  BoundingBox { x: corner.x, y: corner.y, width: 2.0 * half.x, height: 2.0 * half.y }
+}
+
+fn is_slate(tab: BrowserTab, pixel: Vector) -> Bool {
+  tab.color_at(canvas(), pixel.x, pixel.y) == TestColor { r: 38, g: 58, b: 55, a: 255 }
+}
+
+// The street has to be at least as long as the last of each three numbers.
+fn expect_uncrowded(tab: BrowserTab) {
+  for (width, height, least) in [(1280, 720, 1200.0), (390, 800, 400.0), (800, 360, 400.0)] {
+    tab.resize(width, height)
+    wait(2s)
+    street = street_box(tab)
+    expect max(street.width, street.height) >= least and tab.count(css(".key li")) == 10
+    boxes = tab.bounding_boxes(css("button, input, h2, .key li, .practice b")) + [street]
+    for index, box in boxes {
+      expect box.x >= 0.0 and box.x + box.width <= F64(width)
+      expect box.y >= 0.0 and box.y + box.height <= F64(height)
+      expect not boxes[..index].any(other => overlap(box, other))
+    }
+  }
+}
+
+test "the whole street, the key and every button show, for a miss and for a practice goal" {
+  set_time_limit(120s)
+  tab = if each(true, false) { open_on_phone() } else { open_game() }
+  tab.click("Knocker Street, 0 stars")
+  tab.click("Kick off")
+  _ = verdict(tab)
+  tab.click("See what happened")
+  expect_uncrowded(tab)
+
+  watch_demo(tab, "High Street")
+  play_on_from(tab, 411)
+  tab.click("Carry on")
+  expect verdict(tab).starts_with("Practice goal")
+  expect_uncrowded(tab)
 }

@@ -13,7 +13,7 @@ import ./steering
 
 // No handler saves anything itself. Only the passing of time does, once a recorded game has
 // reported a goal. One that's only foreseen, for the aiming line, won't do, and nor will practice.
-claim before progress.count_goal(_, _) {
+claim before progress.count_goal(_, _, _) {
   any Recording.play(recording, _, _) returned events {
     events.outcome is some(:goal) and recording.practice_from is none
   }

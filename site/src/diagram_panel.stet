@@ -19,21 +19,28 @@ pub view DiagramPanel(outcome: Outcome) {
     <DiagramKey outcome={outcome}/>
     <div class="account">
       <h2>{headline(outcome, session.game, session.recording, session.is_demo)}</h2>
-      <ol class="story" aria-label={if outcome is :goal { "How it was scored" } else { "What happened" }}>
+      <ol
+        class="story"
+        aria-label={if outcome is :goal { "How it was scored" } else { "What happened" }}
+      >
         for index, line in story(session.recording) key index { <li>{line}</li> }
       </ol>
       if outcome is :goal and session.is_practice {
         <p>"It would have won {star_counts[session.stars_earned.size]}."</p>
       }
     </div>
-    if outcome is :goal { <StarList won={session.stars_earned} is_practice={session.is_practice}/> }
+    if outcome is :goal {
+      <StarList won={session.stars_earned} is_practice={session.is_practice}/>
+    }
     <div class="row">
       if session.is_demo {
         <button class="primary" autofocus on.click={session.start_over()}>"Let me try"</button>
       } else if outcome is :goal and not session.is_practice {
         <WaysOn/>
       } else {
-        <button class="primary" autofocus on.click={session.play()}>{retry_label(session.is_practice)}</button>
+        <button class="primary" autofocus on.click={session.play()}>
+          {retry_label(session.is_practice)}
+        </button>
       }
       <button class="play-on" on.click={session.play_on()}>
         if session.is_ending_shown { "Retry the last touch" } else { "Play on from here" }
@@ -58,7 +65,10 @@ view Scrubber() {
       <Icon name={icons.play}/>
       <span>"Replay"</span>
     </button>
-    <Step label="Previous touch, bounce or pause" to={session.recording.mark_before(session.shown_tick)}>
+    <Step
+      label="Previous touch, bounce or pause"
+      to={session.recording.mark_before(session.shown_tick)}
+    >
       <Icon name={icons.skip_back}/>
     </Step>
     <Step label="Next touch, bounce or pause" to={session.recording.mark_after(session.shown_tick)}>

@@ -4,7 +4,7 @@ import ./progress
 import ./rules/stars { Star }
 import ./session
 import ./star_views { StarList }
-import ./story { describe_traffic, headline }
+import ./story { describe_state, headline }
 
 const wide_tip = "The whole ball has to cross between the two yellow crates."
 
@@ -12,9 +12,9 @@ pub view Panel() {
   match session.phase {
     :playing => {}
     :ready => <Prompt title={session.street.name} detail={session.street.tip} button="Kick off"/>
-    :on_break if session.recording.practice_from is some(tick) and tick == session.game.tick => <Prompt
+    :on_break if session.is_at_practice_start => <Prompt
       title="Ready to play on"
-      detail="{session.recording.touches().with_noun("touch", "touches")} so far. {describe_traffic(session.game.traffic())}"
+      detail={describe_state(session.game, session.recording)}
       button="Carry on"
     />
     :on_break => <Prompt

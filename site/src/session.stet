@@ -43,6 +43,7 @@ pub live has_diagram = @phase is :over(:goal) | :studying(_)
 pub live shown_tick = replay.shown_tick(@recording.last_tick())
 pub live is_ending_shown = @shown_tick == @recording.last_tick()
 pub live is_practice = @recording.is_practice()
+pub live is_at_practice_start = @recording.practice_from is some(tick) and tick == @game.tick
 
 pub live street = streets[@street_index]
 pub live stars_earned = @street.challenge.stars_earned(@game, @recording)
@@ -136,7 +137,8 @@ pub fn pass_time(seconds: F64, camera: Camera) {
 fn aim(seconds: F64, camera: Camera) {
   :held(before) = @next_kick else return
   var windup = Windup { ..before, seconds: before.seconds + seconds }
-  match steering.toward_mouse(camera, in_cm(next_strike(@game)?.position else @game.ball.position)) {
+  struck_at = next_strike(@game)?.position else @game.ball.position
+  match steering.toward_mouse(camera, in_cm(struck_at)) {
     some(direction) => windup.angle = direction.angle()
     none => windup.turn_toward(heading(camera), seconds)
   }
@@ -169,6 +171,6 @@ fn finish(outcome: Outcome) {
   @seconds_over = 0.0
   @next_kick = :idle
   if outcome == :goal and not @is_demo and not @recording.is_practice() {
-    progress.count_goal(@street.name, @stars_earned)
+    progress.count_goal(@street, @game, @recording)
   }
 }

@@ -29,7 +29,14 @@ pub fn describe_pause(recording: Recording, pause: Pause) -> Text {
 }
 
 pub fn headline(outcome: Outcome, game: Game, recording: Recording, is_demo: Bool) -> Text {
-  opening = if is_demo { "Like that" } else if recording.is_practice() { "Practice goal" } else { "Goal" }
+  opening = if is_demo {
+    "Like that"
+  } else if recording.is_practice() {
+    "Practice goal"
+  } else {
+    "Goal"
+  }
+
   match outcome {
     :goal => "{opening}, in {recording.touches().with_noun("touch", "touches")}!"
     :wide => "Wide!"
@@ -42,6 +49,10 @@ pub fn describe_tackle(child: Child, timing: Timing) -> Text {
     :before_cart(ticks) => "{seconds_text(ticks)} before the cart"
     :after_cart(ticks) => "{seconds_text(ticks)} after the cart left"
   }
+}
+
+pub fn describe_state(game: Game, recording: Recording) -> Text {
+  "{recording.touches().with_noun("touch", "touches")} so far. {describe_traffic(game.traffic())}"
 }
 
 pub fn describe_traffic(traffic: Traffic) -> Text {

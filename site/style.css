@@ -177,6 +177,13 @@ canvas { display: block; width: 100%; height: 100%; touch-action: none; user-sel
   .sign { left: auto; right: 0.75rem; translate: none }
 }
 
+/* A short phone leaves out the words of a goal's stars, to keep room for the diagram. */
+@media (max-height: 700px) and (orientation: portrait) {
+  .panel.review { grid-template-columns: minmax(0, 1fr) auto }
+  .review .stars li { font-size: 0 }
+  .review .stars span { font-size: 1.1rem }
+}
+
 @media (max-width: 1000px) and (orientation: landscape) {
   .game > header { gap: 0.25rem; padding-inline: 0.6rem }
   h1 { min-width: 0; white-space: normal; font-size: 0.95rem; line-height: 1.1 }

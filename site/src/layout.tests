@@ -65,6 +65,21 @@ test "every control is on the screen in any window, after a miss and all through
   expect misfits(tab) == []
 }
 
+// The last street has the longest button, and this goal has two pauses to tell of.
+test "every control is on the screen in any window, after the wordiest goal" {
+  set_time_limit(120s)
+  tab = open_on_phone()
+  tab.resize(1100, 620)
+  tab.click("High Street, 0 stars")
+  tab.click("Kick off")
+  wait(600ms)
+  tab.key_down("right")
+  wait(600ms)
+  tab.key_down("shift")
+  expect verdict(tab).starts_with("Goal") and tab.is_visible("Back to the first street")
+  expect misfits(tab) == []
+}
+
 fn overlap(a: BoundingBox, b: BoundingBox) -> Bool {
   min(a.x + a.width, b.x + b.width) - max(a.x, b.x) > 0.5
     and min(a.y + a.height, b.y + b.height) - max(a.y, b.y) > 0.5

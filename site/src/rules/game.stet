@@ -85,6 +85,7 @@ pub fn Game.advance(edit self, intent: Intent) -> Events {
   spec is_pause = before.is_frozen()
   spec untouched = before.ball.roll(before.blocks).ball
   spec shown = visible_path(before.ball, before.blocks)
+  spec was_at_rest = before.ball.velocity == Point {}
 
   // The clock goes on by one tick, and the street itself never changes.
   claim if is_live { @tick == before.tick + 1 }
@@ -112,16 +113,26 @@ pub fn Game.advance(edit self, intent: Intent) -> Events {
     @player.stride <= before.player.stride + 85
   }
 
-  // Such a foot does touch it, unless the child is lining up or isn't being steered.
+  // Such a foot does touch it, unless the child is lining up, isn't being steered, or was asked to
+  // stop a ball that's already at rest.
   claim result.is_step == (@player.front_foot != before.player.front_foot)
   claim result.is_touch
     == (result.is_step
       and @player.foot().is_within(foot_reach, before.ball.position)
       and intent != :line_up
-      and intent != :run(Point {}))
+      and intent != :run(Point {})
+      and not (intent is :stop and was_at_rest))
   claim if is_live and not result.is_touch {
     @ball == untouched and result.bounce == before.ball.roll(before.blocks).bounce
   }
+
+  // A stop leaves the ball at rest, right where it was.
+  claim if intent is :stop and result.is_touch {
+    @ball == Ball { position: before.ball.position } and result.bounce is none
+  }
+
+  // A ball that's at rest stays exactly there until it's touched.
+  claim if was_at_rest and not result.is_touch { @ball == before.ball and result.bounce is none }
 
   // Outside a pause, every defender chases the path that was on show.
   claim @defenders.size == before.defenders.size

@@ -70,3 +70,38 @@ test "the faster the dribble, the further the ball gets from the child" {
   expect loosest_gap(jog_speed) > loosest_gap(jog_speed / 2) + 15 * cm
   expect loosest_gap(sprint_speed) > loosest_gap(jog_speed) + 75 * cm
 }
+
+// Asks for a stop until the ball is at rest, and returns how many ticks that took.
+fn stop_ball(edit game: Game) -> Int {
+  start = game.tick
+  while not game.ball.velocity.is_zero() and game.outcome is none { _ = game.advance(:stop) }
+  game.tick - start
+}
+
+test "at any moment of a jog, a stop takes under half a second and 1.3 m" {
+  var game = Game(empty_street)
+  _ = play(edit game, :run(Point { x: jog_speed }), each(20..200))
+  from = game.ball.position
+  expect stop_ball(edit game) <= 30 and game.ball.position.is_within(130 * cm, from)
+}
+
+// The child may have run past the ball, and has to turn back for it.
+test "a dribble goes on within a second and a half of a stop, however long the child stayed" {
+  (speed, ticks, stay) = (each(jog_speed, sprint_speed), each(30..90), each(0, 10, 20, 60))
+  var game = Game(empty_street)
+  _ = play(edit game, :run(Point { x: speed }), ticks)
+  expect stop_ball(edit game) <= 120
+  stopped = game.ball
+  _ = play(edit game, :stop, stay)
+  expect game.ball == stopped and game.player.position.is_within(100 * cm, stopped.position)
+  _ = play(edit game, :run(Point { x: speed }), 90)
+  expect game.ball.position.x > stopped.position.x
+}
+
+test "a defender takes a stopped ball, though the child is standing over it" {
+  var game = Game(guarded_street(9000))
+  _ = play(edit game, :run(Point { x: jog_speed }), 60)
+  _ = stop_ball(edit game)
+  stopped = game.ball
+  expect play(edit game, :stop, 600) == [:tackled(:dot)] and game.ball == stopped
+}

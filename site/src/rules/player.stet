@@ -15,8 +15,9 @@ const acceleration = 420
 const body_radius = 20 * cm
 const leg_length = 30 * cm
 
-// What the player asks of the child. To line up is to keep near the ball without touching it.
-pub type Intent = run(velocity: Point) | line_up | kick(velocity: Point)
+// What the player asks of the child. To line up is to keep near the ball without touching it. To
+// stop is to do the same, but to put a foot on the ball if it's moving.
+pub type Intent = run(velocity: Point) | line_up | kick(velocity: Point) | stop
 
 pub type Foot = left | right
 
@@ -35,7 +36,7 @@ pub fn Player.foot(self) -> Point { @position.plus(@facing) }
 pub fn Player.moved(self, intent: Intent, ball: Ball) -> Player {
   wanted = match intent {
     :run(steering) => @dribbling_velocity(steering.limited_to(sprint_speed), ball)
-    :line_up | :kick(_) => @shadowing_velocity(ball)
+    :line_up | :kick(_) | :stop => @shadowing_velocity(ball)
   }
 
   var next = self
@@ -91,7 +92,8 @@ pub fn Player.touch(self, intent: Intent, ball: Ball) -> Point? {
   wanted = match intent {
     :run(steering) if not steering.is_zero() => @nudge(steering)
     :kick(velocity) => velocity
-    :run(_) | :line_up => return none
+    :stop if not ball.velocity.is_zero() => Point {}
+    :run(_) | :line_up | :stop => return none
   }
 
   wanted.limited_to(top_ball_speed)

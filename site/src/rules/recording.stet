@@ -47,6 +47,12 @@ pub fn Recording.play(edit self, edit game: Game, intent: Intent) -> Events {
   claim @touches() == old @touches() + if result.is_touch { 1 } else { 0 }
   claim @bounces() == old @bounces() + if result.bounce is some(surface) { [surface] } else { [] }
 
+  // Asking for a stop costs a touch only if that brings a moving ball to rest. So however long it's
+  // asked for, a stop is never counted twice.
+  claim if intent is :stop and @touches() != old @touches() {
+    old game.ball.velocity != Point {} and game.ball.velocity == Point {}
+  }
+
   if game.outcome is not none { return Events {} }
   tick = game.tick
   if game.is_paused() { @extend_pause(game) }

@@ -1,5 +1,6 @@
 import ./fixtures { empty_street, guarded_street, hard_kick, record, record_demo }
 import ./game { Layout }
+import ./player { jog_speed }
 import ./streets { streets }
 import ./traffic { Timetable }
 
@@ -25,6 +26,14 @@ test "bounces are marked in order, where the ball was" {
   (_, recording) = record(empty_street, [(13, :kick(Point { x: 3000, y: -15_000 })), (99, stand)])
   expect recording.bounces() == [:wall] and recording.touches() == 1
   expect 16_000 <= recording.ball_at(recording.marks[1].tick).y < 31_000
+}
+
+test "a stop is one touch, marked where the ball stays, and a ball at rest adds none" {
+  jog = Intent.run(Point { x: jog_speed })
+  (game, recording) = record(empty_street, [(60, jog), (300, :stop)])
+  expect recording.marks.map(mark => mark.tick) == [13, 28, 43, 74]
+  expect recording.marks[3].what == :touch(4) and recording.ball_at(74) == game.ball.position
+  expect record(empty_street, [(300, :stop)]).1.marks.is_empty()
 }
 
 test "nothing is recorded after the game has ended" {

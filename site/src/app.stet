@@ -45,6 +45,7 @@ fn press_key(event: KeyEvent) {
   if event.ctrl or event.meta or event.alt { return }
   steering.hold_key(event.code)
   if event.code == "Space" { press_space(event) }
+  if event.code == "KeyX" and not event.repeat { session.hold_stop(:x_key) }
 
   // A key that's still down from the last attempt repeats, and mustn't start the next one.
   is_fresh_move = steering.is_direction_key(event.code) and not event.repeat
@@ -61,6 +62,7 @@ fn press_space(event: KeyEvent) {
 fn release_key(event: KeyEvent) {
   steering.release_key(event.code)
   if event.code == "Space" { session.release_kick() }
+  if event.code == "KeyX" { session.release_stop(:x_key) }
 }
 
 // A key that's let go in another window is never reported, so this lets go of them all.

@@ -11,6 +11,7 @@ import ./rules/recording { Recording }
 import ./rules/streets { streets }
 import ./rules/units { meter, ticks_per_second }
 import ./steering
+import ./stop { Stop, StopControl }
 import ./vector { Vector, in_cm }
 
 // Time passes at this rate while the child stands over the ball and aims.
@@ -27,7 +28,10 @@ pub var street_index = 0
 pub var phase = Phase.ready
 pub var game = Game(streets[0].layout)
 pub var recording = Recording(Game(streets[0].layout))
+
+// Pressing either of these drops the other.
 pub var next_kick = Kick.idle
+pub var next_stop = Stop {}
 
 // While there's a demo, it plays in place of the person, and its goal isn't theirs.
 var running_demo: Demo? = none
@@ -71,6 +75,7 @@ fn practice_from(tick: Int) {
 
 fn wait_for_player(waiting: Phase) {
   @next_kick = :idle
+  @next_stop = Stop {}
   @running_demo = none
   @ticks_due = 0.0
   @phase = waiting
@@ -105,10 +110,12 @@ pub fn study_miss() {
 pub fn take_break() {
   if @phase == :playing { @phase = :on_break }
   cancel_windup()
+  @next_stop = Stop {}
 }
 
 pub fn hold_kick(camera: Camera) {
   if @phase != :playing or @is_demo or @next_kick is :held(_) { return }
+  @next_stop = Stop {}
   direction = heading(camera)
   @next_kick =
     :held(Windup { angle: if direction.length() == 0.0 { 0.0 } else { direction.angle() } })
@@ -119,6 +126,14 @@ pub fn release_kick() { @next_kick = @next_kick.let_go() }
 pub fn cancel_windup() {
   if @next_kick is :held(_) { @next_kick = :idle }
 }
+
+pub fn hold_stop(control: StopControl) {
+  if @phase != :playing or @is_demo { return }
+  @next_kick = :idle
+  @next_stop.press(control, @game.ball)
+}
+
+pub fn release_stop(control: StopControl) { @next_stop.let_go(control) }
 
 pub fn pass_time(seconds: F64, camera: Camera) {
   if @has_just_ended { @seconds_over += seconds }
@@ -155,6 +170,7 @@ fn heading(camera: Camera) -> Vector { steering.heading(camera, in_cm(@game.play
 
 fn intent(camera: Camera) -> Intent {
   if @running_demo is some(shown) { return shown.intent(@game) }
+  if @next_stop.intent() is some(stopping) { return stopping }
   @next_kick.intent() else :run((heading(camera) * F64(sprint_speed)).rounded())
 }
 
@@ -162,6 +178,7 @@ fn play_tick(wanted: Intent) {
   was_paused = @game.is_paused()
   events = @recording.play(edit @game, wanted)
   if not was_paused { @next_kick = @next_kick.after_tick_of_play(events.is_touch) }
+  @next_stop.count_tick(@game.ball, was_paused)
   if edit @running_demo is some(shown) { shown.count_tick(events.is_touch) }
   if events.outcome is some(outcome) { finish(outcome) }
 }
@@ -170,6 +187,7 @@ fn finish(outcome: Outcome) {
   @phase = :over(outcome)
   @seconds_over = 0.0
   @next_kick = :idle
+  @next_stop = Stop {}
   if outcome == :goal and not @is_demo and not @recording.is_practice() {
     progress.count_goal(@street, @game, @recording)
   }

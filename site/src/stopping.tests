@@ -1,0 +1,200 @@
+// Stopping the ball, on the page. Each place is worked out by playing the same moves natively.
+import test_tabs { BrowserTab, css, wait }
+import ./playing { Picture, heading, open_game, open_wide, sign, slider, touches, verdict }
+import ./rules/ball { top_ball_speed }
+import ./rules/fixtures { record }
+import ./rules/game { Game }
+import ./rules/player { Intent, jog_speed, sprint_speed }
+import ./rules/point { Point }
+import ./rules/streets { streets }
+import ./rules/units { cm }
+import ./vector { Vector, in_cm }
+
+with test_tabs
+
+const jog = Intent.run(Point { x: jog_speed })
+const sprint = Intent.run(Point { x: sprint_speed })
+const stand = Intent.run(Point {})
+
+// Aiming for 1.2 s takes 22 ticks of play, and the ball is struck within the next tenth of a
+// second.
+const hardest_kick: List<(Int, Intent)> = [
+  (22, :line_up),
+  (4, :kick(Point { x: top_ball_speed })),
+  (2, stand),
+]
+
+fn pudding_lane(moves: [(Int, Intent)]) -> Game { record(streets[0].layout, moves).0 }
+
+fn shows_ball(tab: BrowserTab, game: Game) -> Bool {
+  Picture.in_play(tab).shows("#ffffff", in_cm(game.ball.position))
+}
+
+fn shows_player(tab: BrowserTab, game: Game) -> Bool {
+  Picture.in_play(tab).shows("#e2402f", in_cm(game.player.position) - Vector(0.0, 66.0))
+}
+
+fn hold(tab: BrowserTab, key: Str, time: Duration) {
+  tab.key_down(key)
+  wait(time)
+  tab.key_up(key)
+}
+
+test "holding X stops a dribble promptly, and letting go carries it on" {
+  set_time_limit(120s)
+  (dribbled, stopped) = (pudding_lane([(60, jog)]), pudding_lane([(60, jog), (30, :stop)]))
+  expect stopped.ball.position.is_within(130 * cm, dribbled.ball.position)
+  tab = open_wide()
+  tab.key_down("right")
+  wait(1s)
+  expect touches(tab) == "3 touches"
+  tab.key_down("x")
+  for time_left in ["1.9", "1.4"] {
+    wait(500ms)
+    expect touches(tab) == "4 touches" and shows_ball(tab, stopped)
+    expect sign(tab) == "Handcart in {time_left} s"
+    tab.key_repeat("x")
+  }
+
+  tab.key_up("x")
+  wait(1s)
+  expect shows_ball(tab, pudding_lane([(60, jog), (60, :stop), (60, jog)]))
+  expect not shows_ball(tab, stopped)
+}
+
+test "a tap runs down a ball that a sprint left, and then the steering is back at once" {
+  set_time_limit(120s)
+  (left, stopped) = (pudding_lane([(60, sprint)]), pudding_lane([(60, sprint), (66, :stop)]))
+  expect 400 * cm < stopped.ball.position.x - left.ball.position.x < 600 * cm
+  tab = open_wide()
+  tab.key_down("shift")
+  hold(tab, "right", 1s)
+  tab.key_up("shift")
+  expect touches(tab) == "2 touches"
+  tab.press("x")
+  wait(900ms)
+  expect touches(tab) == "2 touches"
+  wait(200ms)
+  expect touches(tab) == "3 touches"
+  wait(400ms)
+  expect touches(tab) == "3 touches" and shows_ball(tab, stopped)
+  hold(tab, "left", 500ms)
+  expect touches(tab) != "3 touches"
+}
+
+test "a ball that's at rest needs no stop, and the steering is ignored while X is held" {
+  set_time_limit(120s)
+  tab = open_wide()
+  tab.click("Kick off")
+  tab.key_down("x")
+  if each(true, false) { tab.key_down("right") }
+  wait(1s)
+  expect touches(tab) == "0 touches" and shows_ball(tab, pudding_lane([]))
+}
+
+test "the child chases a hard kick for two seconds, and gives up" {
+  set_time_limit(120s)
+  tab = open_wide()
+  tab.click("Kick off")
+  hold(tab, "space", 1200ms)
+  wait(100ms)
+  expect touches(tab) == "1 touch"
+  tab.press("x")
+  given_up = pudding_lane(hardest_kick + [(120, Intent.stop), (30, stand)])
+  expect given_up.player.velocity.is_zero() and given_up.player.position.x > 1200 * cm
+  for time in [2500ms, 300ms] {
+    wait(time)
+    expect touches(tab) == "1 touch" and shows_player(tab, given_up)
+  }
+}
+
+test "of a stop and a kick, the later one wins, though the other is still held" {
+  set_time_limit(120s)
+  stopped = pudding_lane([(30, jog), (30, :stop)])
+  tab = open_wide()
+  hold(tab, "right", 500ms)
+  tab.key_down("space")
+  expect tab.attribute(css(".kick"), "aria-pressed") == "true"
+  tab.key_down("x")
+  expect tab.attribute(css(".kick"), "aria-pressed") == "false"
+  tab.key_repeat("space")
+  wait(500ms)
+  tab.key_up("space")
+  wait(500ms)
+  expect touches(tab) == "3 touches" and shows_ball(tab, stopped)
+  expect sign(tab) == "Handcart in 1.9 s"
+
+  // The softest of kicks would be caught within a second, if X still counted.
+  tab.key_down("space")
+  wait(100ms)
+  tab.key_repeat("x")
+  tab.key_up("space")
+  wait(300ms)
+  tab.key_repeat("x")
+  wait(1400ms)
+  expect touches(tab) == "4 touches" and not shows_ball(tab, stopped)
+}
+
+test "X drops a kick that's waiting for a foot, and a kick drops a tap of X" {
+  set_time_limit(120s)
+  (first, last) = each(("space", "x"), ("x", "space"))
+  tab = open_wide()
+  hold(tab, "right", 1s)
+  tab.press(first)
+  tab.press(last)
+  wait(1s)
+  expect touches(tab) == "4 touches"
+  expect shows_ball(tab, pudding_lane([(60, jog), (60, :stop)])) == (last == "x")
+}
+
+test "X does nothing in a demo" {
+  set_time_limit(120s)
+  tab = open_game()
+  tab.click("High Street, 0 stars")
+  tab.click("Show me how")
+  hold(tab, "x", 2s)
+  expect verdict(tab) == "Like that, in 5 touches!" and tab.attribute(slider, "max") == "412"
+}
+
+test "a break drops a stop, and X does nothing on a break or before the kickoff" {
+  set_time_limit(120s)
+  keys = each(["x", "escape"], ["escape", "x"])
+  tab = open_game()
+  tab.key_down("x")
+  expect heading(tab) == "Pudding Lane"
+  hold(tab, "right", 1s)
+  tab.key_up("x")
+  for key in keys { tab.key_down(key) }
+  expect heading(tab) == "Taking a break"
+  tab.click("Carry on")
+  tab.key_repeat("x")
+  wait(1s)
+  expect touches(tab) == "3 touches"
+}
+
+test "a stop that's still held doesn't outlast its attempt" {
+  set_time_limit(120s)
+  tab = open_game()
+  hold(tab, "right", 1s)
+  tab.key_down("x")
+  tab.press("r")
+  hold(tab, "right", 1s)
+  expect touches(tab) == "3 touches"
+}
+
+// The cart is in the street for ticks 200 to 390, and the ball is still rolling after that.
+test "a tap during a pause waits for the cart to go" {
+  set_time_limit(120s)
+  kicked = [(162, stand)] + hardest_kick
+  tab = open_wide()
+  tab.click("Kick off")
+  wait(2700ms)
+  hold(tab, "space", 1200ms)
+  wait(500ms)
+  tab.press("x")
+  wait(2900ms)
+  expect sign(tab) == "Hold on! 0.1 s" and shows_player(tab, pudding_lane(kicked + [(24, stand)]))
+  wait(600ms)
+  chasing = pudding_lane(kicked + [(24, stand), (210, Intent.stop)])
+  expect chasing.player.position.x > 400 * cm and shows_player(tab, chasing)
+}

@@ -1,6 +1,9 @@
 // Stopping the ball, on the page. Each place is worked out by playing the same moves natively.
 import test_tabs { BrowserTab, css, wait }
-import ./playing { Picture, heading, open_game, open_wide, sign, slider, touches, verdict }
+import ./playing {
+  Picture, heading, hold_replay_at, open_game, open_wide, sign, slider, story_lines, touches,
+  verdict,
+}
 import ./rules/ball { top_ball_speed }
 import ./rules/fixtures { record }
 import ./rules/game { Game }
@@ -80,6 +83,46 @@ test "a tap runs down a ball that a sprint left, and then the steering is back a
   expect touches(tab) == "3 touches" and shows_ball(tab, stopped)
   hold(tab, "left", 500ms)
   expect touches(tab) != "3 touches"
+}
+
+// A number is slate on a disc of chalk, which is 28 cm from its middle to its edge.
+fn shows_number(diagram: Picture, center: Point) -> Bool {
+  diagram.shows_around("#fff8e8", center, 23.0)
+    and [0.0, 3.0, 6.0, 9.0].any(radius => diagram.shows_around("#263a37", center, radius))
+}
+
+test "Otto takes a stopped ball, and the diagram numbers the stop at that spot" {
+  set_time_limit(120s)
+  (ended, native) = record(streets[2].layout, [(60, jog), (600, :stop)])
+  spots = native.marks.map(mark => native.ball_at(mark.tick))
+  expect spots.size == 4 and spots[3] == ended.ball.position
+  tab = open_wide()
+  tab.click("Curbstone Way, 0 stars")
+  tab.key_down("right")
+  wait(1s)
+  tab.key_down("x")
+  expect verdict(tab).starts_with("Otto got there")
+  tab.click("See what happened")
+  wait(2s)
+  expect tab.value(slider) == "254" and story_lines(tab) == ["4 touches"]
+  (diagram, pin) = (Picture.above_panel(tab), spots[3].plus(Point.from_cm(0, 68)))
+  expect (spots[..3] + [pin]).all(spot => shows_number(diagram, spot))
+  expect diagram.shows("#ffffff", in_cm(spots[3]))
+  hold_replay_at(tab, 73)
+  expect not shows_number(diagram, pin)
+}
+
+test "a stop is one of a goal's touches, and the next touch doesn't hide its number" {
+  set_time_limit(120s)
+  (_, native) = record(streets[0].layout, [(60, jog), (60, :stop), (1500, jog)])
+  tab = open_wide()
+  tab.key_down("right")
+  wait(1s)
+  hold(tab, "x", 1s)
+  expect verdict(tab) == "Goal, in 18 touches!" and native.touches() == 18
+  hold_replay_at(tab, native.last_tick())
+  wait(2s)
+  expect shows_number(Picture.above_panel(tab), native.ball_at(74).plus(Point.from_cm(0, 68)))
 }
 
 test "a ball that's at rest needs no stop, and the steering is ignored while X is held" {

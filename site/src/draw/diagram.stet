@@ -32,8 +32,9 @@ pub fn draw_diagram(pen: Pen, game: Game, recording: Recording, tick: Int) {
 
   // The player often stands on a touch, so they're larger than its mark, and go under it.
   pen.disc(run[tick], size * 1.1, scarlet)
-  for mark in recording.marks {
-    if mark.tick <= tick { draw_mark(pen, mark, in_cm(recording.ball_at(mark.tick))) }
+  marks = recording.marks.filter(mark => mark.tick <= tick)
+  for mark in marks {
+    if not recording.is_stop(mark) { draw_mark(pen, mark, in_cm(recording.ball_at(mark.tick))) }
   }
 
   is_frozen = pauses.any(pause => tick <= pause.until)
@@ -45,6 +46,10 @@ pub fn draw_diagram(pen: Pen, game: Game, recording: Recording, tick: Int) {
     some(:tackled(child)) => draw_miss(pen, ending, child.title)
     some(:wide) => draw_miss(pen, ending, "Wide")
     else => if tick == recording.last_tick() { draw_burst(pen, ending, 75.0, gold) }
+  }
+
+  for mark in marks {
+    if recording.is_stop(mark) { draw_stop(pen, mark, in_cm(recording.ball_at(mark.tick))) }
   }
 
   draw_ball(pen, in_cm(recording.ball_at(tick)))
@@ -165,6 +170,19 @@ fn draw_mark(pen: Pen, mark: Mark, place: Vector) {
     }
     :pause(_) => {}
   }
+}
+
+// The ball or the next touch is always on a stop's very spot, so its number is pinned beside that.
+fn draw_stop(pen: Pen, mark: Mark, place: Vector) {
+  pin = pin_head(pen.camera, place)
+  pen.line([place + (pin - place) * 0.3, pin], chalk, pen.pixels(2.0))
+  draw_mark(pen, mark, pin)
+}
+
+// It goes away from the middle of the street, since a miss's label goes toward it.
+fn pin_head(camera: Camera, place: Vector) -> Vector {
+  outward = if place.y < street_size.y / 2.0 { -1.7 } else { 1.7 }
+  place + Vector(0.0, outward * text_size(camera))
 }
 
 fn draw_burst(pen: Pen, center: Vector, radius: F64, color: Str) {

@@ -41,7 +41,7 @@ test "a caption is wholly on the screen, and only a tall or cramped one has none
   }
 }
 
-test "the label of a bounce or a miss is wholly on the screen, in each corner of the pitch" (
+test "the label of a bounce, a miss or a stop is wholly on the screen, in each corner of the pitch" (
   width: u8,
   height: u8,
 ) {
@@ -52,5 +52,6 @@ test "the label of a bounce or a miss is wholly on the screen, in each corner of
   ] {
     expect is_legible(bounce_label(overview(room), :wall, in_cm(place)), room)
     expect is_legible(miss_label(overview(room), "Mabel", in_cm(place)), room)
+    expect is_legible(Label { text: "10", center: pin_head(overview(room), in_cm(place)) }, room)
   }
 }

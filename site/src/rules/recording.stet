@@ -114,6 +114,11 @@ pub fn Recording.mark_after(self, tick: Int) -> Int? {
   @marks.map(mark => mark.tick).filter(other => other > tick).min()
 }
 
+// Any other touch sends the ball on.
+pub fn Recording.is_stop(self, mark: Mark) -> Bool {
+  mark.what is :touch(_) and @frames[mark.tick + 1].ball.velocity.is_zero()
+}
+
 pub fn Recording.is_practice(self) -> Bool { @practice_from is not none }
 pub fn Recording.ball_at(self, tick: Int) -> Point { @frames[tick].ball.position }
 pub fn Recording.last_tick(self) -> Int { @frames.size - 1 }

@@ -33,6 +33,7 @@ test "a stop is one touch, marked where the ball stays, and a ball at rest adds 
   (game, recording) = record(empty_street, [(60, jog), (300, :stop)])
   expect recording.marks.map(mark => mark.tick) == [13, 28, 43, 74]
   expect recording.marks[3].what == :touch(4) and recording.ball_at(74) == game.ball.position
+  expect recording.marks.map(mark => recording.is_stop(mark)) == [false, false, false, true]
   expect record(empty_street, [(300, :stop)]).1.marks.is_empty()
 }
 

@@ -88,7 +88,7 @@ view Page() {
       <p class="goals">{progress.tally.goals.with_noun("goal")}</p>
       <Tools/>
     </header>
-    <div class="stage">
+    <div class="stage" on.contextmenu={stage.keep_menu_from_play(event)}>
       <Stage/>
       if session.phase == :playing { <Hud/> }
       <Panel key={session.street_index}/>

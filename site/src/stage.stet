@@ -11,7 +11,13 @@ import ./session
 import ./steering { Stick, stick_radius }
 import ./vector { Vector, in_cm }
 
+const main_button = 0
+const right_button = 2
+
 pub var camera = Camera {}
+
+// Some systems open the menu only as the right button is let go, which may be after play has ended.
+var is_next_menu_from_play = false
 
 fn animate(canvas: HTMLCanvasElement) {
   context = canvas.get_context("2d") else return
@@ -90,13 +96,38 @@ fn fit_to_screen(canvas: HTMLCanvasElement) -> Vector {
 
 fn press(event: PointerEvent) {
   event.stop_propagation()  // Or the page would take this for a press that's off the street.
-  if event.button != 0 { return }
+  if event.button == right_button {
+    @is_next_menu_from_play = session.phase == :playing
+    session.hold_stop(:right_button)
+  }
+
+  if event.button != main_button { return }
   steering.press_pointer(event)
   match session.phase {
     :playing => if not event.touch { session.hold_kick(@camera) }
     :over(:goal) | :studying(_) => {}
     :ready | :on_break | :over(_) => if not session.has_just_ended { session.play() }
   }
+}
+
+fn lift_button(event: PointerEvent) {
+  if event.button == main_button { session.release_kick() }
+  if event.button == right_button { session.release_stop(:right_button) }
+}
+
+// A mouse has a pointerdown only for its first button, and a pointerup only for its last. This
+// tells which of its own events are for the others.
+fn buttons_down(event: PointerEvent) -> Int {
+  browser.event_of(event.handle)?.as<MouseEvent>()?.buttons.count_ones()
+    else panic("this isn't a mouse's event")
+}
+
+pub fn keep_menu_from_play(event: PointerEvent) {
+  if session.phase == :playing or session.has_just_ended or @is_next_menu_from_play {
+    event.prevent_default()
+  }
+
+  @is_next_menu_from_play = false
 }
 
 pub view Stage() {
@@ -110,11 +141,14 @@ pub view Stage() {
     on.pointermove={steering.move_pointer(event)}
     on.pointerup={
       steering.lift_pointer(event)
-      if not event.touch { session.release_kick() }
+      if not event.touch { lift_button(event) }
     }
     on.pointercancel={
       steering.lift_pointer(event)
       session.cancel_windup()
+      if not event.touch { session.release_stop(:right_button) }
     }
+    on.mousedown={if buttons_down(event) > 1 { press(event) }}
+    on.mouseup={if buttons_down(event) > 0 { lift_button(event) }}
   ></canvas>
 }

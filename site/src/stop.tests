@@ -23,6 +23,15 @@ test "a stop is tried for two seconds from the press, or until it's let go if th
   }
 }
 
+test "a stop is held until both the key and the mouse have let go" {
+  var stop = pressed(resting)
+  stop.press(:right_button, resting)
+  stop.let_go(:x_key)
+  expect stop.intent() is some(:stop)
+  stop.let_go(:right_button)
+  expect stop.intent() is none
+}
+
 test "a pause doesn't use up a tap" {
   var stop = pressed(rolling)
   stop.let_go(:x_key)

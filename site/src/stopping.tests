@@ -1,8 +1,8 @@
 // Stopping the ball, on the page. Each place is worked out by playing the same moves natively.
 import test_tabs { BrowserTab, css, wait }
 import ./playing {
-  Picture, heading, hold_replay_at, open_game, open_wide, sign, slider, story_lines, touches,
-  verdict,
+  Picture, canvas, heading, hold_replay_at, open_game, open_wide, sign, slider, story_lines,
+  touches, verdict,
 }
 import ./rules/ball { top_ball_speed }
 import ./rules/fixtures { record }
@@ -188,6 +188,42 @@ test "X drops a kick that's waiting for a foot, and a kick drops a tap of X" {
   wait(1s)
   expect touches(tab) == "4 touches"
   expect shows_ball(tab, pudding_lane([(60, jog), (60, :stop)])) == (last == "x")
+}
+
+// The places up the middle of the street, in centimeters, where the ball's white shows.
+fn ball_places(tab: BrowserTab) -> List<F64> {
+  picture = Picture.in_play(tab)
+  List
+    .filled_by(50, i => 300.0 + 10.0 * F64(i))
+    .filter(x => picture.shows("#ffffff", Vector(x, 500.0)))
+}
+
+test "the right button stops a ball that the mouse is dribbling" {
+  set_time_limit(120s)
+  tab = open_wide()
+  tab.click("Kick off")
+  wait(1s)  // The view settles, so that the mouse leads straight up the middle.
+  pixel = Picture.in_play(tab).pixel_at(Vector(700.0, 500.0))
+  tab.point_at(canvas(), pixel.x, pixel.y)
+  wait(1s)
+  expect touches(tab) == "2 touches"
+  tab.right_click(canvas())
+  tab.press("up")  // After this the mouse is ignored, so it doesn't lead the child on.
+  wait(500ms)
+  stopped = ball_places(tab)
+  expect touches(tab) == "3 touches" and not stopped.is_empty()
+  wait(500ms)
+  expect touches(tab) == "3 touches" and ball_places(tab) == stopped
+}
+
+test "a click of the right button leaves the keys steering" {
+  set_time_limit(120s)
+  tab = open_wide()
+  tab.key_down("right")
+  wait(1s)
+  tab.right_click(canvas())
+  wait(1s)
+  expect shows_ball(tab, pudding_lane([(60, jog), (15, :stop), (45, jog)]))
 }
 
 test "X does nothing in a demo" {

@@ -76,7 +76,7 @@ canvas { display: block; width: 100%; height: 100%; touch-action: none; user-sel
 .touches { left: 0.75rem }
 .my-turn { position: absolute; right: 1rem; bottom: 1.25rem; border: 3px solid var(--ink) }
 
-.kick {
+.kick, .stop {
   position: absolute;
   inset: auto 1rem 1.25rem auto;
   place-content: center;
@@ -92,7 +92,8 @@ canvas { display: block; width: 100%; height: 100%; touch-action: none; user-sel
   user-select: none;
 }
 
-.kick[aria-pressed="true"] { background: var(--gold); color: var(--ink) }
+.stop { right: 7.1rem; width: 4.25rem; height: 4.25rem; background: var(--paper); color: var(--ink); font-size: 1rem }
+.kick[aria-pressed="true"], .stop[aria-pressed="true"] { background: var(--gold); color: var(--ink) }
 
 /* Under the street, between attempts. */
 .panel {
@@ -193,6 +194,11 @@ canvas { display: block; width: 100%; height: 100%; touch-action: none; user-sel
   .prompt { display: grid; grid-template: auto 1fr / 3fr 2fr; align-items: start }
   .prompt > :first-child { grid-row: span 2 }
   .prompt .row { flex-wrap: nowrap; white-space: nowrap }
+}
+
+/* In a narrow window the sign or the child is to the left of Kick, so Stop goes above it. */
+@media (max-width: 640px) and (orientation: landscape), (max-width: 380px) {
+  .stop { right: 1.6rem; bottom: 7.35rem }
 }
 
 @media (max-width: 1000px), (max-height: 480px) {

@@ -80,6 +80,8 @@ view Page() {
     on.keydown={press_key(event)}
     on.keyup={release_key(event)}
     on.pointerdown={steering.choose_pointer(event)}
+    on.pointerup={session.release_stop(:screen_button(event.id))}
+    on.pointercancel={session.release_stop(:screen_button(event.id))}
   >
     <header class.practicing={session.is_practice}>
       <h1>"Hold On for the Handcart"</h1>

@@ -19,8 +19,21 @@ pub view Hud() {
   if session.is_demo {
     <button class="primary my-turn" on.click={session.start_over()}>"Let me try"</button>
   } else {
+    <StopButton/>
     <KickButton/>
   }
+}
+
+// The whole page listens for its release, since a key or the mouse can hide it while it's held.
+view StopButton() {
+  <button
+    class="stop for-touch"
+    class.in-use={steering.is_using_finger}
+    aria-pressed={session.next_stop.intent() is not none}
+    on.pointerdown={session.hold_stop(:screen_button(event.id))}
+  >
+    "Stop"
+  </button>
 }
 
 view KickButton() {

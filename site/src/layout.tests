@@ -85,6 +85,21 @@ fn overlap(a: BoundingBox, b: BoundingBox) -> Bool {
     and min(a.y + a.height, b.y + b.height) - max(a.y, b.y) > 0.5
 }
 
+test "Stop is beside Kick in any window, and covers neither it, the sign nor the count" {
+  set_time_limit(120s)
+  tab = open_on_phone()
+  tab.tap("Kick off")
+  for (width, height) in [(390, 800), (800, 360), (641, 590)] + windows[..] {
+    tab.resize(width, height)
+    wait(100ms)
+    (stop, kick) = (tab.bounding_box("Stop"), tab.bounding_box("Kick"))
+    expect tab.count(css(".kick, .sign, .touches")) == 3
+    expect not tab.bounding_boxes(css(".kick, .sign, .touches")).any(box => overlap(box, stop))
+    expect Vector(stop.x - kick.x, stop.y - kick.y).length() < 100.0
+    expect stop.x + stop.width <= F64(width) and stop.y + stop.height <= F64(height)
+  }
+}
+
 // Finds the street's two ends on the slate above the panel, and from those its corners.
 fn street_box(tab: BrowserTab) -> BoundingBox {
   stage = tab.bounding_box(canvas())

@@ -61,6 +61,8 @@ view Controls() {
       "Hold "<kbd>"Space"</kbd>" or the mouse button, steer to aim, and let go at the right weight"
     </dd>
     <YellowHelp/>
+    <dt>"Stop"</dt>
+    <dd><kbd>"X"</kbd>" or a right-click stops the ball dead"</dd>
   </dl>
   <dl class="controls for-touch">
     <dt>"Dribble"</dt>
@@ -68,6 +70,8 @@ view Controls() {
     <dt>"Kick"</dt>
     <dd>"Hold the red button, aim with another finger, and let go."</dd>
     <YellowHelp/>
+    <dt>"Stop"</dt>
+    <dd>"Tap Stop to stop the ball dead."</dd>
   </dl>
 }
 

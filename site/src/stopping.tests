@@ -1,8 +1,8 @@
 // Stopping the ball, on the page. Each place is worked out by playing the same moves natively.
 import test_tabs { BrowserTab, css, wait }
 import ./playing {
-  Picture, canvas, heading, hold_replay_at, open_game, open_wide, sign, slider, story_lines,
-  touches, verdict,
+  Picture, canvas, heading, hold_replay_at, open_game, open_on_phone, open_wide, sign, slider,
+  story_lines, touches, verdict,
 }
 import ./rules/ball { top_ball_speed }
 import ./rules/fixtures { record }
@@ -224,6 +224,53 @@ test "a click of the right button leaves the keys steering" {
   tab.right_click(canvas())
   wait(1s)
   expect shows_ball(tab, pudding_lane([(60, jog), (15, :stop), (45, jog)]))
+}
+
+fn is_stopping(tab: BrowserTab) -> Bool { tab.attribute(css(".stop"), "aria-pressed") == "true" }
+
+// A slide of 43 pixels is a jog.
+test "on a phone Stop holds the ball while another finger steers, until it's lifted" {
+  set_time_limit(120s)
+  (width, height, slid) = each((390, 800, Vector(100.0, 37.0)), (800, 360, Vector(143.0, 80.0)))
+  tab = open_on_phone()
+  tab.resize(width, height)
+  wait(200ms)
+  tab.finger_down(canvas(), 100.0, 80.0)
+  tab.finger_move(canvas(), slid.x, slid.y)
+  wait(1s)
+  expect touches(tab) == "3 touches" and not is_stopping(tab)
+  tab.finger_down(css(".stop"), 30.0, 30.0, finger: 2)
+  for _ in 0..2 {
+    wait(500ms)
+    expect touches(tab) == "4 touches" and is_stopping(tab)
+  }
+
+  tab.finger_up(finger: 2)
+  wait(400ms)
+  (_, native) = record(streets[0].layout, [(60, jog), (60, :stop), (24, jog)])
+  expect native.touches() > 4 and touches(tab) == "{native.touches()} touches"
+  expect not is_stopping(tab)
+}
+
+test "Stop shows just when Kick does, and is let go even if it's been hidden or interrupted" {
+  set_time_limit(120s)
+  tab = open_game()
+  tab.click("Kick off")
+  expect not tab.is_visible("Stop") and not tab.is_visible("Kick")
+  tab.tap(canvas())
+  tab.finger_down(css(".stop"), 30.0, 30.0)
+  expect tab.is_visible("Stop") and tab.is_visible("Kick") and is_stopping(tab)
+  tab.key_down("right")
+  wait(500ms)
+  expect not tab.is_visible("Stop") and touches(tab) == "0 touches"
+  if each(true, false) { tab.finger_up() } else { tab.cancel_touch() }
+  wait(500ms)
+  expect touches(tab) != "0 touches"
+}
+
+test "the help tells of Stop, for keys and for touch" {
+  expect open_game().has_text(css(".controls.for-keys"), "X or a right-click stops the ball dead")
+  expect open_on_phone().has_text(css(".controls.for-touch"), "Tap Stop to stop the ball dead.")
 }
 
 test "X does nothing in a demo" {

@@ -1,8 +1,8 @@
 // Stopping the ball, on the page. Each place is worked out by playing the same moves natively.
 import test_tabs { BrowserTab, css, wait }
 import ./playing {
-  Picture, canvas, heading, hold_replay_at, open_game, open_on_phone, open_wide, sign, slider,
-  story_lines, touches, verdict,
+  Picture, canvas, heading, hold_replay_at, open_game, open_on_phone, open_wide, play_on_from, sign,
+  slider, story_lines, touches, verdict,
 }
 import ./rules/ball { top_ball_speed }
 import ./rules/fixtures { record }
@@ -305,6 +305,21 @@ test "a stop that's still held doesn't outlast its attempt" {
   tab.key_down("x")
   tab.press("r")
   hold(tab, "right", 1s)
+  expect touches(tab) == "3 touches"
+}
+
+// The stop was at tick 74, and X is still down from it.
+test "playing on from just before a stop doesn't stop the ball again" {
+  set_time_limit(120s)
+  tab = open_game()
+  tab.click("Curbstone Way, 0 stars")
+  hold(tab, "right", 1s)
+  tab.key_down("x")
+  expect verdict(tab).starts_with("Otto got there")
+  tab.click("See what happened")
+  play_on_from(tab, 70)
+  tab.click("Carry on")
+  wait(500ms)
   expect touches(tab) == "3 touches"
 }
 

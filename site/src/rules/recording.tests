@@ -43,12 +43,20 @@ test "nothing is recorded after the game has ended" {
   expect recording.last_tick() == game.tick and recording.pauses().is_empty()
 }
 
+type Choice = run | kick | stop
+
 // The intent for each tick: first a kick into the wall, and then whatever was generated.
-fn intents_of(moves: [(u8, i8, i8, Bool)]) -> List<Intent> {
+fn intents_of(moves: [(u8, i8, i8, Choice)]) -> List<Intent> {
   List.filled(40, Intent.kick(Point { x: 3000, y: -19_000 }))
-    + moves.flat_map(((ticks, x, y, is_kick)) => {
+    + moves.flat_map(((ticks, x, y, choice)) => {
       velocity = Point { x: 150 * Int(x), y: 150 * Int(y) }
-      List.filled(ticks / 4, if is_kick { Intent.kick(velocity) } else { Intent.run(velocity) })
+      intent = match choice {
+        :run => Intent.run(velocity)
+        :kick => Intent.kick(velocity)
+        :stop => Intent.stop
+      }
+
+      List.filled(ticks / 4, intent)
     })
 }
 
@@ -58,7 +66,7 @@ fn play_all(edit recording: Recording, edit game: Game, intents: [Intent]) {
 
 // The model never rewinds. It plays the kept moves and the new ones from the kickoff.
 test "practice is just what playing the same moves from the kickoff would have been" (
-  rounds: List<(u8, List<(u8, i8, i8, Bool)>)>,
+  rounds: List<(u8, List<(u8, i8, i8, Choice)>)>,
 ) {
   set_time_limit(120s)
   layout = Layout { ..streets[1].layout, timetable: Timetable { first: 20, gap: 90 } }

@@ -178,9 +178,11 @@ fn play_tick(wanted: Intent) {
   was_paused = @game.is_paused()
   events = @recording.play(edit @game, wanted)
   if not was_paused { @next_kick = @next_kick.after_tick_of_play(events.is_touch) }
-  @next_stop.count_tick(@game.ball, was_paused)
   if edit @running_demo is some(shown) { shown.count_tick(events.is_touch) }
   if events.outcome is some(outcome) { finish(outcome) }
+
+  // This comes last because, above `finish`, it loses the proof that practice saves nothing.
+  @next_stop.count_tick(@game.ball, was_paused)
 }
 
 fn finish(outcome: Outcome) {

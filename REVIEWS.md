@@ -35,3 +35,33 @@ I played the built page in headless Chromium, with keys, a mouse and fingers, at
 - **A second finger doesn't take over the steering** when the first is lifted, until it's put down again.
 - **A dropped Space can still let go of a kick.** Hold Space, tap X, and aim with the main mouse button. Letting go of Space strikes that kick, though the button is still down.
 - **At top speed the ball can rebound 20 cm short of a flat wall.** README.md's limits give only the 7 cm at a corner.
+
+## 2027-01-09, a second review, of e4ca711
+
+The code hasn't changed since the review above, so its three bugs are still open. I looked at what the browser can do to the page, in headless Chromium: a graphics reset, high contrast, larger fonts at 14 sizes, two tabs, and a store that's blocked or cleared. I also tried very short clicks, keys with the mouse, the keyboard's focus, the slider during a replay, and whether the ball stays in sight. In 21,000 random games by the rules alone, I checked the dare for rolling past the frozen, and looked for a ball that's stuck bouncing. None was, and in 4,000 of them no cart ran over a child away from the street's sides. I saw no panic and no miscounted goal. Touch and high contrast were emulated, and no other browser was tried.
+
+### Bugs, worst first
+
+**1. After the browser resets its graphics, the street and the goal are invisible.**
+- Input: kick off in Pudding Lane and take a break. Restart Chromium's GPU process, as a driver's reset would, by the DevTools command `Browser.crashGpuProcess`. Five seconds later, press **Carry on**. It's the same whether or not the canvas is accelerated.
+- Right answer: the street is drawn again. The browser gave the canvas back, with `contextrestored`, and the game can't be played without seeing the markers.
+- What it did: it drew the children and the ball on plain brown, with no crates, goal line, curbs, doors, steps or walls, and no notice. Play went on. Start over, R and choosing the same street didn't bring it back. Choosing another street did.
+
+**2. A very short click kicks the ball the wrong way, even straight away from the mouse.**
+- Input: at 1280x720, kick off in Pudding Lane and wait a second. Point 100 px straight above the ball, and click so that the button is down and up between two frames, as a tap on a touchpad can be. My clicks took 2 to 6 ms.
+- Right answer: the ball goes toward the mouse, as it does for a click of 100 ms at the same place. README.md says that "the kick goes exactly where it's aimed".
+- What it did: the ball went 20° to the right of the mouse. Pointing 20 px left of the ball and 40 px above it, it was about 50° off. Pointing 45 px straight behind the ball, it went straight forward. That was so for all 15 short clicks.
+
+**3. In high contrast, the other streets show three stars, whether or not they've been won.**
+- Input: open the page with `forced-colors: active`, as under a Windows contrast theme, with no goals saved. Then do so with one star saved for Market Row.
+- Right answer: a star that's won looks different from one that isn't, as it does in the panel, which has ★ and ☆.
+- What it did: streets 2 to 7 each showed the same three solid stars, both times. Only the chosen street's were dim.
+
+### For the owner to decide
+
+- **A held key takes a kick's aim away from the mouse.** Dribble with D held, and aim with the main button to one side. If the key is repeating, the kick goes D's way, 88° from the mouse. If it isn't, the kick goes to the mouse.
+- **Rolling past the frozen doesn't count if the ball rebounds back within the pause.** In 2 of 1,957 random goals, both in Market Row, the ball went at least 50 cm past all four in one pause, and the dare wasn't won.
+- **A larger font in the browser pushes Start over and Take a break off the screen.** At 1024x768 that's so at 24 px, and in practice at 20 px. The page has to be scrolled sideways.
+- **While the notice of a failed save shows, the Down arrow scrolls the page** as well as steering. The page moved 96 px during play, and the header went out of sight.
+- **A defender can hide a touch's number on a finished diagram.** At 390x800, Mabel covers the scoring touch of Market Row's demo.
+- **The ball is out of sight just after a quick restart,** though README.md says that the view keeps it in sight. With R near the goal and a direction key at once, that lasted 0.2 to 0.4 s of play.

@@ -21,10 +21,10 @@ pub fn open_sized(width: Int, height: Int) -> BrowserTab { load(open_blank_tab()
 
 pub fn open_wide() -> BrowserTab { load(open_blank_tab(), 1800, 760) }
 
-pub fn open_on_phone() -> BrowserTab {
+pub fn open_on_phone(width: Int = 390, height: Int = 780) -> BrowserTab {
   tab = open_blank_tab()
   tab.add_touch_screen()
-  load(tab, 390, 780)
+  load(tab, width, height)
 }
 
 pub fn heading(tab: BrowserTab) -> Text { tab.texts(css("h2")).join("") }

@@ -1,0 +1,77 @@
+// Opens the built site in Chromium, for the scripts that need what a page test can't do.
+import assert from "node:assert/strict";
+import { spawn } from "node:child_process";
+import { once } from "node:events";
+import { mkdtemp, readFile, rm } from "node:fs/promises";
+import { createServer } from "node:http";
+import { tmpdir } from "node:os";
+import { extname, join } from "node:path";
+import { setTimeout as sleep } from "node:timers/promises";
+
+const types = { ".html": "text/html", ".js": "text/javascript", ".css": "text/css" };
+const replies = [];
+let chromium, sessionId;
+
+export async function sendToBrowser(method, params, sessionId) {
+  const { result, error } = await new Promise(resolve => {
+    chromium.stdio[3].write(JSON.stringify({ id: replies.push(resolve) - 1, sessionId, method, params }) + "\0");
+  });
+  assert.equal(error, undefined);
+  return result;
+}
+
+export const send = (method, params) => sendToBrowser(method, params, sessionId);
+
+export async function evaluate(expression) {
+  const { result, exceptionDetails } = await send("Runtime.evaluate", { expression, awaitPromise: true, returnByValue: true });
+  assert.equal(exceptionDetails, undefined);
+  return result.value;
+}
+
+export async function until(condition) {
+  for (let tries = 0; !(await evaluate(condition)); tries++) {
+    assert(tries < 600, `never true: ${condition}`);
+    await sleep(50);
+  }
+}
+
+export async function click(selector) {
+  await until(`document.querySelector('${selector}') !== null`);
+  await evaluate(`document.querySelector('${selector}').click()`);
+}
+
+// Takes the steps on a freshly opened page, and then closes the browser.
+export async function withPage(steps) {
+  const server = createServer(async (request, response) => {
+    const path = request.url === "/" ? "/index.html" : request.url;
+    const body = await readFile(join(process.env.SITE, path)).catch(() => null);
+    response.writeHead(body ? 200 : 404, { "content-type": types[extname(path)] ?? "" }).end(body);
+  }).listen(0, "127.0.0.1");
+
+  const profile = await mkdtemp(join(tmpdir(), "handcart-"));
+  chromium = spawn(
+    process.env.CHROME_PATH ?? process.env.CHROME ?? "chromium",
+    ["--headless", "--no-sandbox", "--remote-debugging-pipe", "--window-size=1100,700", `--user-data-dir=${profile}`],
+    { stdio: ["ignore", "ignore", "ignore", "pipe", "pipe"], timeout: 240_000 },
+  );
+
+  // Chromium's messages each end in a zero byte.
+  let unread = "";
+  chromium.stdio[4].on("data", bytes => {
+    const messages = (unread + bytes).split("\0");
+    unread = messages.pop();
+    for (const message of messages.map(text => JSON.parse(text))) replies[message.id]?.(message);
+  });
+
+  try {
+    const { targetId } = await sendToBrowser("Target.createTarget", { url: `http://127.0.0.1:${server.address().port}/` });
+    ({ sessionId } = await sendToBrowser("Target.attachToTarget", { targetId, flatten: true }));
+    await until(`document.querySelector(".panel") !== null`);
+    await steps();
+  } finally {
+    chromium.kill();
+    await once(chromium, "exit");
+    server.close();
+    await rm(profile, { recursive: true, force: true, maxRetries: 10 });
+  }
+}

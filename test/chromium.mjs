@@ -40,6 +40,24 @@ export async function click(selector) {
   await evaluate(`document.querySelector('${selector}').click()`);
 }
 
+// From now on the page has a frame only in `passTime`, so a slow machine plays the same game.
+export async function holdFrames() {
+  await evaluate(`{
+    window.heldFrames = [];
+    window.requestAnimationFrame = callback => heldFrames.push(callback);
+  }`);
+  await until("heldFrames.length > 0");
+  await evaluate("window.frameTime = Math.ceil(performance.now())");
+  await passTime(100);
+}
+
+// There's a frame each tenth of a second, which is the fewest that keep up with the clock.
+export async function passTime(milliseconds) {
+  for (let passed = 0; passed < milliseconds; passed += 100) {
+    await evaluate("frameTime += 100; heldFrames.splice(0).forEach(callback => callback(frameTime))");
+  }
+}
+
 // Takes the steps on a freshly opened page, and then closes the browser.
 export async function withPage(steps) {
   const server = createServer(async (request, response) => {

@@ -2,16 +2,16 @@
 // A page test can't hold the right button or two at once, or see whether the browser's menu would
 // open. So this does those in Chromium, on the built site.
 import assert from "node:assert/strict";
-import { click, evaluate, send, until, withPage } from "./chromium.mjs";
+import { click, evaluate, holdFrames, passTime, send, until, withPage } from "./chromium.mjs";
 
 const bits = { left: 1, right: 2 };
 let buttons = 0;
 
 // Presses the button if it's up, and lets go if it's down.
-async function toggle(button) {
+async function toggle(button, y = 200) {
   buttons ^= bits[button];
   const type = buttons & bits[button] ? "mousePressed" : "mouseReleased";
-  await send("Input.dispatchMouseEvent", { type, button, buttons, x: 300, y: 200, clickCount: 1 });
+  await send("Input.dispatchMouseEvent", { type, button, buttons, x: 300, y, clickCount: 1 });
 }
 
 async function expectHeld(wanted) {
@@ -59,4 +59,17 @@ await withPage(async () => {
 
   // Outside play, the menu is the person's own.
   assert.equal(await wouldMenuOpen(), true);
+
+  // A press that came just too late for the ball opens none, on the street or on the panel.
+  await holdFrames();
+  for (const y of [200, await evaluate("innerHeight - 20")]) {
+    await click('[aria-label^="Curbstone Way"]');
+    await click(".panel .primary");
+    while (await evaluate(`document.querySelector(".panel") === null`)) await passTime(100);
+    await toggle("right", y);
+    await passTime(1000);
+    await toggle("right", y);
+    assert.equal(await wouldMenuOpen(), false);
+    assert.equal(await wouldMenuOpen(), true);
+  }
 });

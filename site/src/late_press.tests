@@ -1,6 +1,6 @@
 // A press that was meant for the ball, and lands where the result's panel has just appeared.
 import test_tabs { BoundingBox, BrowserTab, css, wait }
-import ./playing { canvas, heading, open_on_phone, open_sized, sign, slider, verdict }
+import ./playing { canvas, heading, open_on_phone, open_sized, play_on_from, sign, slider, verdict }
 import ./vector { Vector }
 
 with test_tabs
@@ -43,7 +43,7 @@ test "a late tap where Kick or Stop was leaves the goal to be replayed" {
   tab.finger_up()
   wait(7s)
   expect heading(tab) == sprint_goal and tab.is_visible("1 goal")
-  expect tab.value(slider) == "576" and tab.attribute(slider, "max") == "576"
+  expect tab.value(slider) == "567" and tab.attribute(slider, "max") == "567"
 }
 
 test "a late finger does nothing when it's lifted afterward, and a fresh tap does" {
@@ -91,4 +91,48 @@ test "the keys and the header work as soon as an attempt has ended" {
   tab = lose_to_mabel()
   if control == "Start over" { tab.click(control) } else { tab.press(control) }
   expect heading(tab) == if control == "enter" { "" } else { "Market Row" }
+}
+
+// Plays to a result, and then to the same one as practice from its last fifth of a second. After
+// that, Enter twice comes to it again.
+fn rehearse_ending(tab: BrowserTab, is_goal: Bool) {
+  tab.click(if is_goal { "Pudding Lane, 0 stars" } else { "Curbstone Way, 0 stars" })
+  drag_to_sprint(tab)
+  expect verdict(tab).starts_with("Goal") == is_goal
+  tab.finger_up()
+  wait(1s)
+  if not is_goal { tab.click("See what happened") }
+  last_tick = tab.attribute(slider, "max")?.to_int() else panic("the slider has no end")
+  play_on_from(tab, last_tick - 12)
+  tab.press("enter")
+  _ = verdict(tab)
+}
+
+// All that the page shows, and whether Enter would still go on.
+fn aftermath(tab: BrowserTab) -> (Text, Bool) { (tab.screen(), tab.is_focused("Again from there")) }
+
+test "wherever a late press lands, and whenever it's let go, the result is as if it never came" {
+  set_time_limit(120s)
+  (is_goal, is_finger) = (each(true, false), each(true, false))
+  tab = open_on_phone(360, 640)
+  rehearse_ending(tab, is_goal)
+  wait(800ms)
+  undisturbed = aftermath(tab)
+  places = tab.bounding_boxes(css("canvas, .panel h2, .panel button, .panel input")).map(middle)
+
+  // A press begins and ends this many tenths of a second after the attempt's end.
+  for place in places {
+    for (down, up) in [(-1, 7), (0, 0), (5, 7)] {
+      tab.press("enter")
+      tab.press("enter")
+      if down >= 0 { _ = verdict(tab) }
+      wait(100ms * down.abs())
+      if is_finger { put_finger(tab, place) } else { put_mouse(tab, place) }
+      _ = verdict(tab)
+      wait(100ms * (up - max(down, 0)))
+      if is_finger { tab.finger_up() } else { tab.pointer_up() }
+      wait(100ms * (8 - up))
+      expect aftermath(tab) == undisturbed
+    }
+  }
 }

@@ -109,6 +109,9 @@ canvas { display: block; width: 100%; height: 100%; touch-action: none; user-sel
   background: var(--paper);
 }
 
+/* A press that comes too late for the ball reaches none of the result's controls. */
+.just-ended .panel * { pointer-events: none }
+
 .prompt { display: flex }
 .prompt > :first-child { flex: 1; display: grid; gap: 0.55rem }
 .panel h2 { margin: 0; font: 700 1.5rem var(--font-heading); text-wrap: wrap }

@@ -90,7 +90,13 @@ view Page() {
       <p class="goals">{progress.tally.goals.with_noun("goal")}</p>
       <Tools/>
     </header>
-    <div class="stage" on.contextmenu={stage.keep_menu_from_play(event)}>
+    <div
+      class="stage"
+      class.just-ended={session.has_just_ended}
+      on.touchstart={stage.keep_touch_from_result(event)}
+      on.mousedown={stage.keep_click_from_result(event)}
+      on.contextmenu={stage.keep_menu_from_play(event)}
+    >
       <Stage/>
       if session.phase == :playing { <Hud/> }
       <Panel key={session.street_index}/>

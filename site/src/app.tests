@@ -1,5 +1,7 @@
 import test_tabs { TestColor, css, wait }
-import ./playing { canvas, heading, open_game, open_on_phone, sign, touches, verdict }
+import ./playing {
+  canvas, fresh_verdict, heading, open_game, open_on_phone, sign, touches, verdict,
+}
 
 with test_tabs
 
@@ -175,6 +177,14 @@ test "on a phone the button kicks, unless the touch is interrupted" {
   expect touches(tab) == "1 touch"
 }
 
+test "on a phone a tap takes over from a demo" {
+  tab = open_on_phone()
+  tab.tap("Show me how")
+  wait(500ms)
+  tab.tap("Let me try")
+  expect heading(tab) == "Pudding Lane"
+}
+
 test "on a phone a kick is aimed in the way that the help says" {
   set_time_limit(120s)
   tab = open_on_phone()
@@ -202,7 +212,7 @@ test "a kick that comes just too late for a goal doesn't skip its replay" {
   tab = open_game()
   tab.key_down("shift")
   tab.key_down("right")
-  expect verdict(tab) == "Goal, in 6 touches!"
+  expect fresh_verdict(tab) == "Goal, in 6 touches!"
   tab.press("space")
   expect heading(tab) == "Goal, in 6 touches!"
 }
@@ -215,7 +225,7 @@ test "a result outlasts a kick or a drag that was meant for play, and later give
   tab.click("{street}, 0 stars")
   tab.key_down("shift")
   tab.key_down("right")
-  result = verdict(tab)
+  result = fresh_verdict(tab)
   tab.key_up("shift")
   for (delay, is_meant_for_play) in [(300ms, true), (500ms, false)] {
     wait(delay)

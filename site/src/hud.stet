@@ -17,7 +17,14 @@ pub view Hud() {
   </p>
   <p class="touches">{session.recording.touches().with_noun("touch", "touches")}</p>
   if session.is_demo {
-    <button class="primary my-turn" on.click={session.start_over()}>"Let me try"</button>
+    // The stage would take a touch here for one that's meant for the ball, and it wouldn't click.
+    <button
+      class="primary my-turn"
+      on.touchstart={event.stop_propagation()}
+      on.click={session.start_over()}
+    >
+      "Let me try"
+    </button>
   } else {
     <StopButton/>
     <KickButton/>

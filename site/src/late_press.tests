@@ -1,6 +1,8 @@
 // A press that was meant for the ball, and lands where the result's panel has just appeared.
 import test_tabs { BoundingBox, BrowserTab, css, wait }
-import ./playing { canvas, heading, open_on_phone, open_sized, play_on_from, sign, slider, verdict }
+import ./playing {
+  canvas, heading, open_on_phone, open_sized, play_on_from, sign, slider, fresh_verdict,
+}
 import ./vector { Vector }
 
 with test_tabs
@@ -36,7 +38,7 @@ test "a late tap where Kick or Stop was leaves the goal to be replayed" {
   tab = open_on_phone(width, height)
   drag_to_sprint(tab)
   place = middle(tab.bounding_box(button)) + Vector(0.0, below_middle)
-  expect verdict(tab) == sprint_goal
+  expect fresh_verdict(tab) == sprint_goal
   tab.finger_up()
   wait(200ms)
   put_finger(tab, place)
@@ -50,7 +52,7 @@ test "a late finger does nothing when it's lifted afterward, and a fresh tap doe
   set_time_limit(120s)
   tab = open_on_phone(390, 800)
   drag_to_sprint(tab)
-  expect verdict(tab) == sprint_goal
+  expect fresh_verdict(tab) == sprint_goal
   tab.finger_up()
   wait(300ms)
   put_finger(tab, middle(tab.bounding_box("Play on from here")))
@@ -66,7 +68,7 @@ fn lose_to_mabel() -> BrowserTab {
   tab = open_sized(1280, 720)
   tab.click("Market Row, 0 stars")
   tab.key_down("right")
-  expect verdict(tab).starts_with("Mabel got there")
+  expect fresh_verdict(tab).starts_with("Mabel got there")
   tab.key_up("right")
   tab
 }
@@ -98,14 +100,14 @@ test "the keys and the header work as soon as an attempt has ended" {
 fn rehearse_ending(tab: BrowserTab, is_goal: Bool) {
   tab.click(if is_goal { "Pudding Lane, 0 stars" } else { "Curbstone Way, 0 stars" })
   drag_to_sprint(tab)
-  expect verdict(tab).starts_with("Goal") == is_goal
+  expect fresh_verdict(tab).starts_with("Goal") == is_goal
   tab.finger_up()
   wait(1s)
   if not is_goal { tab.click("See what happened") }
   last_tick = tab.attribute(slider, "max")?.to_int() else panic("the slider has no end")
   play_on_from(tab, last_tick - 12)
   tab.press("enter")
-  _ = verdict(tab)
+  _ = fresh_verdict(tab)
 }
 
 // All that the page shows, and whether Enter would still go on.
@@ -125,10 +127,10 @@ test "wherever a late press lands, and whenever it's let go, the result is as if
     for (down, up) in [(-1, 7), (0, 0), (5, 7)] {
       tab.press("enter")
       tab.press("enter")
-      if down >= 0 { _ = verdict(tab) }
+      if down >= 0 { _ = fresh_verdict(tab) }
       wait(100ms * down.abs())
       if is_finger { put_finger(tab, place) } else { put_mouse(tab, place) }
-      _ = verdict(tab)
+      _ = fresh_verdict(tab)
       wait(100ms * (up - max(down, 0)))
       if is_finger { tab.finger_up() } else { tab.pointer_up() }
       wait(100ms * (8 - up))

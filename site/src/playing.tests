@@ -32,9 +32,16 @@ pub fn sign(tab: BrowserTab) -> Text { tab.texts(role(:timer)).join("") }
 pub fn touches(tab: BrowserTab) -> Text { tab.texts(css(".touches")).join("") }
 
 // Waits for the attempt to end, and returns what the panel says of it.
-pub fn verdict(tab: BrowserTab) -> Text {
+pub fn fresh_verdict(tab: BrowserTab) -> Text {
   expect becomes_true(30s, () => tab.is_visible(css("h2")))
   heading(tab)
+}
+
+// The same, but it goes on waiting until the panel can be pressed.
+pub fn verdict(tab: BrowserTab) -> Text {
+  result = fresh_verdict(tab)
+  wait(700ms)
+  result
 }
 
 pub const slider = "Moment of the replay"

@@ -42,6 +42,7 @@ var ticks_due = 0.0
 
 var seconds_over = 0.0
 pub live has_just_ended = @phase is :over(_) and @seconds_over < reaction_seconds
+pub live is_press_for_ball = @phase == :playing or @has_just_ended
 
 pub live has_diagram = @phase is :over(:goal) | :studying(_)
 pub live shown_tick = replay.shown_tick(@recording.last_tick())

@@ -96,11 +96,7 @@ fn fit_to_screen(canvas: HTMLCanvasElement) -> Vector {
 
 fn press(event: PointerEvent) {
   event.stop_propagation()  // Or the page would take this for a press that's off the street.
-  if event.button == right_button {
-    @is_next_menu_from_play = session.phase == :playing
-    session.hold_stop(:right_button)
-  }
-
+  if event.button == right_button { session.hold_stop(:right_button) }
   if event.button != main_button { return }
   steering.press_pointer(event)
   match session.phase {
@@ -122,11 +118,20 @@ fn buttons_down(event: PointerEvent) -> Int {
     else panic("this isn't a mouse's event")
 }
 
-pub fn keep_menu_from_play(event: PointerEvent) {
-  if session.phase == :playing or session.has_just_ended or @is_next_menu_from_play {
-    event.prevent_default()
-  }
+// Left alone, a touch ends in a click on whatever is under the finger by the time that it's lifted.
+pub fn keep_touch_from_result(event: BasicEvent) {
+  if session.is_press_for_ball { event.prevent_default() }
+}
 
+// style.css keeps a late click from the panel's controls, but it could still take their focus or
+// open the browser's menu.
+pub fn keep_click_from_result(event: PointerEvent) {
+  if session.has_just_ended { event.prevent_default() }
+  if event.button == right_button { @is_next_menu_from_play = session.is_press_for_ball }
+}
+
+pub fn keep_menu_from_play(event: PointerEvent) {
+  if session.is_press_for_ball or @is_next_menu_from_play { event.prevent_default() }
   @is_next_menu_from_play = false
 }
 

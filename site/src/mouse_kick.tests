@@ -1,6 +1,8 @@
 // Where a kick that's held with the mouse goes. Pudding Lane is played at 1280 by 720.
+import math { tau }
+import random
 import test_tabs { BrowserTab, wait }
-import ./playing { Picture, canvas, open_sized }
+import ./playing { Picture, canvas, open_sized, touches }
 import ./rules/fixtures { record }
 import ./rules/foresight { next_strike }
 import ./rules/game { Game }
@@ -78,4 +80,74 @@ test "with D held, a mouse kick goes toward the mouse, and then D steers" {
   tab.pointer_up()
   wait_repeating(tab, repeating, 1s)
   expect_shown(picture, kicked(aimed, (mouse - from).with_length(half_second_speed), jog))
+}
+
+const kickoff_spot = Vector(260.0, 500.0)
+
+// Kicks off afresh, and waits for the view to settle.
+fn stand_at_kickoff(tab: BrowserTab) -> Picture {
+  tab.press("r")
+  tab.press("enter")
+  wait(1500ms)
+  picture_near_kickoff(tab)
+}
+
+fn aimed_at_kickoff() -> Game { record(streets[0].layout, [(90, stand), (9, :line_up)]).0 }
+
+// Besides the mouse's button, a direction key is down in each of these.
+type Meddling = key_first | key_first_repeating | key_meanwhile | space_first | finger_meanwhile
+
+test "a mouse kick goes toward the mouse whatever else is pressed, and then a held key steers" {
+  set_time_limit(120s)
+  meddling = each(Meddling.all)
+  var rng = random.new(Int(meddling))
+  tab = open_sized(1280, 720)
+  for quarter, keys in [["d", "right"], ["s", "down"], ["a", "left"], ["w", "up"]] {
+    key = keys[rng.below(2)]
+    steered = Intent.run((Vector.from_angle(F64(quarter) * tau / 4.0) * F64(jog_speed)).rounded())
+    way = Vector.from_angle(rng.float() * tau)
+    repeating = if meddling is :key_first_repeating | :space_first { some(key) } else { none }
+    picture = stand_at_kickoff(tab)
+    point_at(picture, kickoff_spot + way * 250.0)
+    if meddling != :key_meanwhile { tab.key_down(key) }
+    if meddling == :space_first { tab.key_down("space") }
+    tab.pointer_down()
+    wait_repeating(tab, repeating, 200ms)
+    if meddling == :key_meanwhile { tab.key_down(key) }
+    if meddling == :finger_meanwhile { tab.finger_down(canvas(), 900.0, 100.0) }
+    wait_repeating(tab, repeating, 300ms)
+    tab.pointer_up()
+    if meddling == :space_first { tab.key_up("space") }
+    if meddling == :finger_meanwhile { tab.finger_up() }
+    wait_repeating(tab, repeating, 1s)
+    expect_shown(picture, kicked(aimed_at_kickoff(), way * half_second_speed, steered))
+    tab.key_up(key)
+  }
+}
+
+test "after a mouse kick, the mouse leads again if the key was let go meanwhile" {
+  set_time_limit(120s)
+  tab = open_sized(1280, 720)
+  point_at(stand_at_kickoff(tab), Vector(1500.0, 500.0))
+  tab.key_down("d")
+  tab.pointer_down()
+  wait_repeating(tab, each<Text?>("d", none), 100ms)
+  tab.key_up("d")
+  tab.pointer_up()
+  wait(1700ms)
+  expect touches(tab) is not "0 touches" | "1 touch"
+}
+
+test "a kick that's held with Space goes the way of the keys, wherever the mouse is" {
+  set_time_limit(120s)
+  tab = open_sized(1280, 720)
+  picture = stand_at_kickoff(tab)
+  point_at(picture, kickoff_spot + Vector(0.0, -250.0))
+  tab.key_down("s")
+  tab.key_down("space")
+  wait(500ms)
+  tab.key_up("space")
+  tab.key_up("s")
+  wait(1s)
+  expect_shown(picture, kicked(aimed_at_kickoff(), Vector(0.0, half_second_speed), stand))
 }

@@ -9,7 +9,7 @@ import ./vector { Vector }
 const seconds_to_full_weight = 1.2
 const radians_per_second = 1.5
 
-pub data Windup { angle: F64, seconds: F64 = 0.0 }
+pub data Windup { angle: F64, seconds: F64 = 0.0, is_held_by_mouse: Bool = false }
 
 pub type Kick = idle | held(Windup) | released(velocity: Point, ticks_left: Int)
 

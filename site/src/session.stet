@@ -122,7 +122,18 @@ pub fn hold_kick(camera: Camera) {
     :held(Windup { angle: if direction.length() == 0.0 { 0.0 } else { direction.angle() } })
 }
 
-pub fn release_kick() { @next_kick = @next_kick.let_go() }
+// If Space or the button is already holding a kick, the mouse takes that one over.
+pub fn hold_kick_with_mouse(camera: Camera) {
+  hold_kick(camera)
+  :held(windup) = @next_kick else return
+  @next_kick = :held(Windup { ..windup, is_held_by_mouse: true })
+  steering.prefer_held_keys()
+}
+
+pub fn release_kick() {
+  if @next_kick is :held(windup) and windup.is_held_by_mouse { steering.prefer_held_keys() }
+  @next_kick = @next_kick.let_go()
+}
 
 pub fn cancel_windup() {
   if @next_kick is :held(_) { @next_kick = :idle }
@@ -154,9 +165,10 @@ fn aim(seconds: F64, camera: Camera) {
   :held(before) = @next_kick else return
   var windup = Windup { ..before, seconds: before.seconds + seconds }
   struck_at = next_strike(@game)?.position else @game.ball.position
-  match steering.toward_mouse(camera, in_cm(struck_at)) {
-    some(direction) => windup.angle = direction.angle()
-    none => windup.turn_toward(heading(camera), seconds)
+  if windup.is_held_by_mouse or steering.is_mouse_steering {
+    windup.angle = steering.toward_mouse(camera, in_cm(struck_at)).angle()
+  } else {
+    windup.turn_toward(heading(camera), seconds)
   }
 
   @next_kick = :held(windup)

@@ -100,7 +100,7 @@ fn press(event: PointerEvent) {
   if event.button != main_button { return }
   steering.press_pointer(event)
   match session.phase {
-    :playing => if not event.touch { session.hold_kick(@camera) }
+    :playing => if not event.touch { session.hold_kick_with_mouse(@camera) }
     :over(:goal) | :studying(_) => {}
     :ready | :on_break | :over(_) => if not session.has_just_ended { session.play() }
   }

@@ -15,8 +15,11 @@ const mouse_sprint_distance = 800.0
 pub data Stick { finger: Int, origin: Vector, tip: Vector }
 
 var held_keys = Set<Text>()
-var mouse: Vector? = none
 pub var stick: Stick? = none
+
+// Where the mouse last was on the street. It steers only while that's up to date.
+var mouse = Vector {}
+var is_mouse_up_to_date = false
 
 // What was last pressed. Once a key has steered, a nudge of the mouse is ignored until it's
 // clicked.
@@ -24,6 +27,7 @@ type Device = keys | mouse | finger
 
 var device = Device.mouse
 pub live is_using_finger = @device == :finger
+pub live is_mouse_steering = @device != :keys and @is_mouse_up_to_date
 
 fn direction_of(code: Str) -> Vector? {
   match code {
@@ -47,7 +51,7 @@ pub fn release_key(code: Str) { @held_keys.swap_remove(code) }
 // A press anywhere on the page chooses that pointer. Its old place on the street is out of date.
 pub fn choose_pointer(event: PointerEvent) {
   @device = if event.touch { :finger } else { :mouse }
-  @mouse = none
+  @is_mouse_up_to_date = false
 }
 
 pub fn press_pointer(event: PointerEvent) {
@@ -62,7 +66,8 @@ pub fn press_pointer(event: PointerEvent) {
 
 pub fn move_pointer(event: PointerEvent) {
   pixel = Vector(event.x, event.y)
-  @mouse = if event.touch { none } else { pixel }
+  @is_mouse_up_to_date = not event.touch
+  if not event.touch { @mouse = pixel }
   if edit @stick is some(held) and held.finger == event.id { held.tip = pixel }
 }
 
@@ -72,14 +77,16 @@ pub fn lift_pointer(event: PointerEvent) {
 
 pub fn release_all() {
   @held_keys = Set<Text>()
-  @mouse = none
+  @is_mouse_up_to_date = false
   @stick = none
 }
 
-// The way from `place` to the mouse, if it's the mouse that's steering.
-pub fn toward_mouse(camera: Camera, place: Vector) -> Vector? {
-  if @device == :keys { none } else { camera.to_street(try @mouse) - place }
+// Says who steers after a kick with the mouse, whether or not the keys that are down repeat.
+pub fn prefer_held_keys() {
+  @device = if @held_keys.any(code => is_direction_key(code)) { :keys } else { :mouse }
 }
+
+pub fn toward_mouse(camera: Camera, place: Vector) -> Vector { camera.to_street(@mouse) - place }
 
 // Which way a child at `place` is being steered. Its length is 0 to stand and 1 to sprint.
 pub fn heading(camera: Camera, place: Vector) -> Vector {
@@ -88,7 +95,8 @@ pub fn heading(camera: Camera, place: Vector) -> Vector {
     return slide.with_length(if slide.length() < 0.1 { 0.0 } else { min(slide.length(), 1.0) })
   }
 
-  if toward_mouse(camera, place) is some(gap) {
+  if @is_mouse_steering {
+    gap = toward_mouse(camera, place)
     effort = (gap.length() - mouse_dead_zone) / (mouse_sprint_distance - mouse_dead_zone)
     return gap.with_length(effort.clamp(0.0, 1.0).sqrt())
   }

@@ -58,6 +58,27 @@ export async function passTime(milliseconds) {
   }
 }
 
+export const textOf = selector => evaluate(`document.querySelector('${selector}')?.textContent`);
+
+// An expression for what's on the canvas. It reads a copy, since the browser stops accelerating a
+// canvas that's often read.
+export const canvasPixels = `(() => {
+  const canvas = document.querySelector("canvas");
+  const copy = new OffscreenCanvas(canvas.width, canvas.height).getContext("2d", { willReadFrequently: true });
+  copy.drawImage(canvas, 0, 0);
+  return copy.getImageData(0, 0, canvas.width, canvas.height);
+})()`;
+
+// Where the ball is in the window. It's the only thing that's pure white.
+export const findBall = () => evaluate(`{
+  const { data, width } = ${canvasPixels};
+  let count = 0, x = 0, y = 0;
+  new Uint32Array(data.buffer).forEach((color, at) => {
+    if (color === 0xffffffff) { count++; x += at % width + 0.5; y += Math.floor(at / width) + 0.5 }
+  });
+  ({ x: x / count, y: y / count + document.querySelector("canvas").getBoundingClientRect().y });
+}`);
+
 // Takes the steps on a freshly opened page, and then closes the browser.
 export async function withPage(steps) {
   const server = createServer(async (request, response) => {
@@ -69,7 +90,7 @@ export async function withPage(steps) {
   const profile = await mkdtemp(join(tmpdir(), "handcart-"));
   chromium = spawn(
     process.env.CHROME_PATH ?? process.env.CHROME ?? "chromium",
-    ["--headless", "--no-sandbox", "--remote-debugging-pipe", "--window-size=1100,700", `--user-data-dir=${profile}`],
+    ["--headless", "--no-sandbox", "--remote-debugging-pipe", `--user-data-dir=${profile}`],
     { stdio: ["ignore", "ignore", "ignore", "pipe", "pipe"], timeout: 240_000 },
   );
 
@@ -84,6 +105,7 @@ export async function withPage(steps) {
   try {
     const { targetId } = await sendToBrowser("Target.createTarget", { url: `http://127.0.0.1:${server.address().port}/` });
     ({ sessionId } = await sendToBrowser("Target.attachToTarget", { targetId, flatten: true }));
+    await send("Emulation.setDeviceMetricsOverride", { width: 1280, height: 720, deviceScaleFactor: 1, mobile: false });
     await until(`document.querySelector(".panel") !== null`);
     await steps();
   } finally {

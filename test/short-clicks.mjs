@@ -6,14 +6,17 @@ import { click, findBall, holdFrames, passTime, send, textOf, withPage } from ".
 const mouse = (type, point, buttons) =>
   send("Input.dispatchMouseEvent", { type, ...point, button: type === "mouseMoved" ? "none" : "left", buttons, clickCount: 1 });
 
-// Clicks this many pixels from the ball at the kickoff, and expects the ball to go that way.
-async function expectKickToward(right, down) {
+// Lets go this many pixels from the ball at the kickoff, and expects the ball to go that way. A
+// flick is pressed somewhere else, and moves there after the last frame.
+async function expectKickToward(right, down, { held = 0, isFlick = false } = {}) {
   await click('[aria-label="Start over"]');
   await click(".panel .primary");
   await passTime(1500);
   const from = await findBall();
   const target = { x: from.x + right, y: from.y + down };
-  await mouse("mousePressed", target, 1);
+  await mouse("mousePressed", isFlick ? { x: 600, y: 200 } : target, 1);
+  await passTime(held);
+  if (isFlick) await mouse("mouseMoved", target, 1);
   await mouse("mouseReleased", target, 0);
 
   // After a key the mouse is ignored, so it doesn't lead the child to a second touch.
@@ -22,7 +25,7 @@ async function expectKickToward(right, down) {
   const to = await findBall();
   const turn = Math.atan2(to.y - from.y, to.x - from.x) - Math.atan2(down, right);
   const degrees = Math.acos(Math.cos(turn)) * 180 / Math.PI;
-  assert(degrees <= 3, `a kick toward (${right}, ${down}) was ${degrees.toFixed(0)}° off`);
+  assert(degrees <= 3, `a kick toward (${Math.round(right)}, ${Math.round(down)}) was ${degrees.toFixed(0)}° off`);
   assert.equal(await textOf(".touches"), "1 touch");
 }
 
@@ -31,4 +34,15 @@ await withPage(async () => {
   await expectKickToward(0, -100);
   await expectKickToward(-20, -40);
   await expectKickToward(-45, 0);
+
+  // Each step round the ball is the golden angle, so no two ways are alike.
+  let angle = 0;
+  for (const held of [0, 100, 200]) {
+    for (const isFlick of [false, true]) {
+      for (const distance of [15, 45, 90, 140]) {
+        angle += 2.4;
+        await expectKickToward(distance * Math.cos(angle), distance * Math.sin(angle), { held, isFlick });
+      }
+    }
+  }
 });

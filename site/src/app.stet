@@ -61,7 +61,7 @@ fn press_space(event: KeyEvent) {
 
 fn release_key(event: KeyEvent) {
   steering.release_key(event.code)
-  if event.code == "Space" { session.release_kick() }
+  if event.code == "Space" { session.release_kick(stage.camera) }
   if event.code == "KeyX" { session.release_stop(:x_key) }
 }
 

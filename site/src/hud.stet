@@ -49,7 +49,7 @@ view KickButton() {
     class.in-use={steering.is_using_finger}
     aria-pressed={session.next_kick is :held(_)}
     on.pointerdown={session.hold_kick(stage.camera)}
-    on.pointerup={session.release_kick()}
+    on.pointerup={session.release_kick(stage.camera)}
     on.pointercancel={session.cancel_windup()}
     on.contextmenu={event.prevent_default()}
   >

@@ -130,8 +130,12 @@ pub fn hold_kick_with_mouse(camera: Camera) {
   steering.prefer_held_keys()
 }
 
-pub fn release_kick() {
-  if @next_kick is :held(windup) and windup.is_held_by_mouse { steering.prefer_held_keys() }
+pub fn release_kick(camera: Camera) {
+  if @next_kick is :held(windup) and windup.is_held_by_mouse {
+    aim(0.0, camera)  // There may have been no frame since the mouse was pressed, or last moved.
+    steering.prefer_held_keys()
+  }
+
   @next_kick = @next_kick.let_go()
 }
 

@@ -107,7 +107,7 @@ fn press(event: PointerEvent) {
 }
 
 fn lift_button(event: PointerEvent) {
-  if event.button == main_button { session.release_kick() }
+  if event.button == main_button { session.release_kick(@camera) }
   if event.button == right_button { session.release_stop(:right_button) }
 }
 

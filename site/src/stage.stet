@@ -19,9 +19,13 @@ pub var camera = Camera {}
 // Some systems open the menu only as the right button is let go, which may be after play has ended.
 var is_next_menu_from_play = false
 
+// The street that's on the backdrop. A reset of the browser's graphics gives its canvas back blank.
+var painted_street: Int? = none
+
 fn animate(canvas: HTMLCanvasElement) {
   context = canvas.get_context("2d") else return
-  var backdrop: Backdrop? = none
+  backdrop = Backdrop.blank() else return
+  backdrop.canvas.on_contextrestored(_ => @painted_street = none)
   var last_frame = await Window.next_frame()
   @camera = wanted_camera(fit_to_screen(canvas))
   loop {
@@ -33,13 +37,14 @@ fn animate(canvas: HTMLCanvasElement) {
     session.pass_time(seconds, @camera)
     @camera = @camera.eased_toward(wanted_camera(fit_to_screen(canvas)), seconds)
 
-    if backdrop?.street_index != session.street_index {
-      backdrop = Backdrop.paint(session.street_index)
+    if @painted_street != session.street_index {
+      backdrop.paint(session.street_index)
+      @painted_street = session.street_index
     }
 
     pen = Pen { context, camera: @camera }
     pen.look_through_camera(pixel_ratio())
-    if replay.opacity < 1.0 and backdrop is some(painted) { draw_street(pen, painted) }
+    if replay.opacity < 1.0 { draw_street(pen, backdrop) }
     if session.phase == :over(:goal) { draw_cheer(pen) }
     if session.has_diagram { draw_replay(pen) }
   }

@@ -13,18 +13,20 @@ import ./road
 const margin = Vector(500.0, 560.0)
 const full_size = street_size + margin * 2.0
 
-pub type Backdrop { pub readonly street_index: Int, canvas: HTMLCanvasElement }
+pub type Backdrop { pub readonly canvas: HTMLCanvasElement, context: CanvasRenderingContext2D }
 
-pub fn Backdrop.paint(street_index: Int) -> Backdrop? {
-  scale = if window.device_pixel_ratio > 1.0 { 0.95 } else { 0.7 }
+pub fn Backdrop.blank() -> Backdrop? {
   canvas = try document.create_element("canvas").as<HTMLCanvasElement>()
-  canvas.width = (full_size.x * scale).to_int_clamped()
-  canvas.height = (full_size.y * scale).to_int_clamped()
-  pen = Pen {
-    context: try canvas.get_context("2d"),
-    camera: Camera { scale, origin: margin * scale },
-  }
+  Backdrop { canvas, context: try canvas.get_context("2d") }
+}
 
+pub fn Backdrop.paint(self, street_index: Int) {
+  scale = if window.device_pixel_ratio > 1.0 { 0.95 } else { 0.7 }
+
+  // Setting the size also wipes the last street.
+  @canvas.width = (full_size.x * scale).to_int_clamped()
+  @canvas.height = (full_size.y * scale).to_int_clamped()
+  pen = Pen { context: @context, camera: Camera { scale, origin: margin * scale } }
   pen.look_through_camera(1.0)
 
   street = streets[street_index]
@@ -35,7 +37,6 @@ pub fn Backdrop.paint(street_index: Int) -> Backdrop? {
   houses.draw_rails(pen, street)
   road.draw_goal_line(pen, street.layout.goal)
   for marker in street.layout.goal.markers() { road.draw_block(pen, marker, edit rng) }
-  Backdrop { street_index, canvas }
 }
 
 pub fn Backdrop.draw(self, pen: Pen) {

@@ -45,3 +45,48 @@ await withPage(async () => {
     assert.equal(await textOf("h2"), "Pudding Lane");
   }
 });
+
+// The QWERTY key whose job a key should do, as README.md gives the rule. Q has no job.
+function qwertyLetter(code, key) {
+  if (/^Key[WASDXR]$/.test(code)) return code[3].toLowerCase();
+  return /^[xr]$/i.test(key) ? key.toLowerCase() : "q";
+}
+
+// Presses the key before the kickoff, and holds it in the middle of a dribble. It types something
+// else as it's let go, as when Shift or the layout has changed meanwhile.
+async function effectOf(code, key) {
+  await waitToKickOff();
+  await hold(code, key, 0);
+  const heading = await textOf("h2");
+  await hold("ArrowRight", "ArrowRight", 500);
+  await down(code, key);
+  await passTime(600);
+  await up(code, "Unidentified");
+  await hold("ArrowRight", "ArrowRight", 800);
+  return { words: [heading, await textOf(".sign"), await textOf(".touches")].join(), ball: await findBall() };
+}
+
+const areAlike = (a, b) => a.words === b.words && Math.hypot(a.ball.x - b.ball.x, a.ball.y - b.ball.y) < 2;
+
+await withPage(async () => {
+  await holdFrames();
+  const onQwerty = new Map();
+  for (const letter of "wasdxrq") onQwerty.set(letter, await effectOf(`Key${letter.toUpperCase()}`, letter));
+
+  for (const code of ["KeyW", "KeyA", "KeyS", "KeyD", "KeyX", "KeyR", "KeyB", "Semicolon", "Digit1"]) {
+    for (const key of [..."wasdxXrRqч", "Dead"]) {
+      const effect = await effectOf(code, key);
+      const jobsLikeIt = [...onQwerty.keys()].filter(letter => areAlike(effect, onQwerty.get(letter)));
+      assert.deepEqual(jobsLikeIt, [qwertyLetter(code, key)], `${code}, which types ${key}, acts as ${jobsLikeIt}`);
+    }
+  }
+
+  // With two keys for Stop, it's held until both are let go.
+  await waitToKickOff();
+  await click(".panel .primary");
+  await down("KeyX", "q");
+  await hold("KeyB", "x", 100);
+  assert.equal(await textOf("[aria-pressed=true]"), "Stop");
+  await up("KeyX", "q");
+  assert.equal(await textOf("[aria-pressed=true]"), undefined);
+});

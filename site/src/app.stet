@@ -1,8 +1,8 @@
 // The page's frame, and its keys.
 import icons { Icon }
-import widgets/shortcuts
 import widgets/tooltips
 import ./hud { Hud }
+import ./keys { Job, job_of }
 import ./panels { Panel }
 import ./progress
 import ./rules/recording { Recording }
@@ -22,34 +22,24 @@ claim before progress.count_goal(_, _, _) {
 claim never uses progress.count_goal except [session.pass_time]
 claim never uses Storage.set except [progress.count_goal]
 
-type Shortcut = start_over | take_break
-
-const commands = [
-  shortcuts.Command { id: Shortcut.start_over, label: "Start over", keys: "r" },
-  shortcuts.Command { id: Shortcut.take_break, label: "Take a break", keys: "escape" },
-]
-
-var listener = shortcuts.Listener()
-
-fn run(shortcut: Shortcut) {
-  match shortcut {
+fn press_key(event: KeyEvent) {
+  if event.ctrl or event.meta or event.alt { return }
+  job = job_of(event.code, event.key) else return
+  if job is :start_over | :take_break { event.prevent_default() }
+  match job {
+    :left | :right | :up | :down => press_direction(event, job)
+    :sprint => steering.hold_key(event.code, job)
+    :kick => press_space(event)
+    :stop => if not event.repeat { session.hold_stop(:key(event.code)) }
     :start_over => session.start_over()
     :take_break => session.take_break()
   }
 }
 
-fn press_key(event: KeyEvent) {
-  // Shift is held to sprint, so it's never part of a shortcut.
-  unshifted = KeyEvent { ..event, shift: false }
-  if @listener.press(unshifted, commands) is some(shortcut) { run(shortcut) }
-  if event.ctrl or event.meta or event.alt { return }
-  steering.hold_key(event.code)
-  if event.code == "Space" { press_space(event) }
-  if event.code == "KeyX" and not event.repeat { session.hold_stop(:x_key) }
-
-  // A key that's still down from the last attempt repeats, and mustn't start the next one.
-  is_fresh_move = steering.is_direction_key(event.code) and not event.repeat
-  if is_fresh_move and session.phase is :ready | :on_break { session.play() }
+// A key that's still down from the last attempt repeats, and mustn't start the next one.
+fn press_direction(event: KeyEvent, job: Job) {
+  steering.hold_key(event.code, job)
+  if not event.repeat and session.phase is :ready | :on_break { session.play() }
 }
 
 // Between attempts Space presses a button, unless it's still down from a kick, or came too late for
@@ -59,10 +49,11 @@ fn press_space(event: KeyEvent) {
   if not event.repeat { session.hold_kick(stage.camera) }
 }
 
+// This goes by the place alone, since what a key types can change while it's down.
 fn release_key(event: KeyEvent) {
   steering.release_key(event.code)
   if event.code == "Space" { session.release_kick(stage.camera) }
-  if event.code == "KeyX" { session.release_stop(:x_key) }
+  session.release_stop(:key(event.code))
 }
 
 // A key that's let go in another window is never reported, so this lets go of them all.
@@ -112,7 +103,7 @@ view Tools() {
       aria-label="Start over"
       data-tip="Start over"
       data-tip-keys="R"
-      on.click={run(:start_over)}
+      on.click={session.start_over()}
     >
       <Icon name={icons.rotate_ccw}/>
     </button>
@@ -122,7 +113,7 @@ view Tools() {
       data-tip="Take a break"
       data-tip-keys="Esc"
       disabled={session.phase != :playing}
-      on.click={run(:take_break)}
+      on.click={session.take_break()}
     >
       <Icon name={icons.pause}/>
     </button>

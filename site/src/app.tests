@@ -73,15 +73,12 @@ test "each shortcut works whichever keys are being held to play" {
   held = each<List<Text>>(["right"], ["space"], ["shift", "d"], ["shift", "up", "space"])
   tab = open_game()
   for key in held { tab.key_down(key) }
-  for command in commands {
+  for (shortcut, title) in [("r", "Pudding Lane"), ("escape", "Taking a break")] {
     tab.click("Start over")
     tab.click("Kick off")
     wait(200ms)
-    tab.press(command.keys)
-    expect heading(tab) == match command.id {
-      :start_over => "Pudding Lane"
-      :take_break => "Taking a break"
-    }
+    tab.press(shortcut)
+    expect heading(tab) == title
   }
 }
 

@@ -1,5 +1,6 @@
 // Turns the keys, the mouse or a finger into a direction to run in.
 import ./camera { Camera }
+import ./keys { Job }
 import ./rules/player { jog_speed, sprint_speed }
 import ./vector { Vector }
 
@@ -14,7 +15,8 @@ const mouse_sprint_distance = 800.0
 
 pub data Stick { finger: Int, origin: Vector, tip: Vector }
 
-var held_keys = Set<Text>()
+// The job of each key that's down, by its place.
+var held_keys = Map<Text, Job>()
 pub var stick: Stick? = none
 
 // Where the mouse last was on the street. It steers only while that's up to date.
@@ -29,21 +31,17 @@ var device = Device.mouse
 pub live is_using_finger = @device == :finger
 pub live is_mouse_steering = @device != :keys and @is_mouse_up_to_date
 
-fn direction_of(code: Str) -> Vector? {
-  match code {
-    "ArrowLeft" | "KeyA" => Vector(-1.0, 0.0)
-    "ArrowRight" | "KeyD" => Vector(1.0, 0.0)
-    "ArrowUp" | "KeyW" => Vector(0.0, -1.0)
-    "ArrowDown" | "KeyS" => Vector(0.0, 1.0)
-    else => none
-  }
+table direction_of(job: Job) -> Vector? {
+  :left  => Vector(-1.0, 0.0)
+  :right => Vector(1.0, 0.0)
+  :up    => Vector(0.0, -1.0)
+  :down  => Vector(0.0, 1.0)
+  else   => none
 }
 
-pub fn is_direction_key(code: Str) -> Bool { direction_of(code) is not none }
-
-pub fn hold_key(code: Str) {
-  @held_keys.add(code)
-  if is_direction_key(code) { @device = :keys }
+pub fn hold_key(code: Str, job: Job) {
+  @held_keys[code] = job
+  if direction_of(job) is not none { @device = :keys }
 }
 
 pub fn release_key(code: Str) { @held_keys.swap_remove(code) }
@@ -76,14 +74,14 @@ pub fn lift_pointer(event: PointerEvent) {
 }
 
 pub fn release_all() {
-  @held_keys = Set<Text>()
+  @held_keys = Map<Text, Job>()
   @is_mouse_up_to_date = false
   @stick = none
 }
 
 // Says who steers after a kick with the mouse, whether or not the keys that are down repeat.
 pub fn prefer_held_keys() {
-  @device = if @held_keys.any(code => is_direction_key(code)) { :keys } else { :mouse }
+  @device = if @held_keys.any((_, job) => direction_of(job) is not none) { :keys } else { :mouse }
 }
 
 pub fn toward_mouse(camera: Camera, place: Vector) -> Vector { camera.to_street(@mouse) - place }
@@ -102,7 +100,7 @@ pub fn heading(camera: Camera, place: Vector) -> Vector {
   }
 
   var direction = Vector {}
-  for code in @held_keys { direction += (direction_of(code) else Vector {}) }
-  is_sprinting = @held_keys.has("ShiftLeft") or @held_keys.has("ShiftRight")
+  for _, job in @held_keys { direction += (direction_of(job) else Vector {}) }
+  is_sprinting = @held_keys.any((_, job) => job == :sprint)
   camera.unturned(direction).with_length(if is_sprinting { 1.0 } else { jog })
 }

@@ -6,7 +6,7 @@ import ./rules/units { ticks_per_second }
 // A tap is given up if no foot meets the ball in this many ticks of play.
 const stop_patience = 2 * ticks_per_second
 
-pub type StopControl = x_key | right_button | screen_button(pointer: Int)
+pub type StopControl = key(place: Text) | right_button | screen_button(pointer: Int)
 
 // It can stay on after the ball has been stopped, since a ball at rest is never stopped again.
 pub data Stop { held_by: Set<StopControl> = Set(), ticks_left: Int = 0 }

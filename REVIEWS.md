@@ -1,5 +1,7 @@
 # Reviews
 
+Since these were written, bugs 1 and 2 of each review have been fixed, and so has the held key that took a kick's aim from the mouse. The other findings stay as built.
+
 ## 2027-01-09, of 37a5a1f
 
 I played the built page in headless Chromium, with keys, a mouse and fingers, at eleven sizes. I tried late and double presses, both mouse buttons let go off the street, keys and a mouse after a finger, other keyboard layouts, a damaged tally, a full store, and an attempt of a minute. I also made about 24,000 random moves on the page, among demos, breaks and practice, and played 14,000 random games by the rules alone, with 22,000 stops. Those showed no panic, no miscounted goal, and no stop that moved the ball or counted twice. Touch and the layouts were emulated, and no other browser was tried.

@@ -50,10 +50,10 @@ fn kicked(take game: Game, velocity: Vector, next: Intent) -> Game {
 
 // The ball is white for 15 cm around its middle, which is under 3° once it has rolled for a second.
 fn expect_shown(picture: Picture, game: Game) {
-  (ball, cap) = (in_cm(game.ball.position), in_cm(game.player.position) - Vector(0.0, 66.0))
+  (ball, shirt) = (in_cm(game.ball.position), in_cm(game.player.position) - Vector(0.0, 66.0))
   expect picture.shows("#ffffff", ball)
-  is_cap_behind_ball = (cap - ball).length() < 18.0
-  expect is_cap_behind_ball or picture.shows("#e2402f", cap)
+  is_shirt_behind_ball = (shirt - ball).length() < 18.0
+  expect is_shirt_behind_ball or picture.shows("#e2402f", shirt)
 }
 
 // Held for half a second, a kick has this speed, and time has slowed to 9 ticks.

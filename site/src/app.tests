@@ -1,7 +1,5 @@
 import test_tabs { TestColor, css, wait }
-import ./playing {
-  canvas, fresh_verdict, heading, open_game, open_on_phone, sign, touches, verdict,
-}
+import ./helpers/steps { canvas, heading, open_game, open_on_phone, sign, touches, verdict }
 
 with test_tabs
 
@@ -202,38 +200,4 @@ test "on a phone a kick is aimed in the way that the help says" {
   expect List
     .filled_by(40, i => 80.0 + 2.0 * F64(i))
     .any(x => tab.color_at(canvas(), x, row) == white)
-}
-
-test "a kick that comes just too late for a goal doesn't skip its replay" {
-  set_time_limit(120s)
-  tab = open_game()
-  tab.key_down("shift")
-  tab.key_down("right")
-  expect fresh_verdict(tab) == "Goal, in 6 touches!"
-  tab.press("space")
-  expect heading(tab) == "Goal, in 6 touches!"
-}
-
-// In Pudding Lane a sprint scores, and in Curbstone Way it's tackled.
-test "a result outlasts a kick or a drag that was meant for play, and later gives way to one" {
-  set_time_limit(120s)
-  (street, control) = (each("Pudding Lane", "Curbstone Way"), each("space", "mouse", "finger"))
-  tab = open_game()
-  tab.click("{street}, 0 stars")
-  tab.key_down("shift")
-  tab.key_down("right")
-  result = fresh_verdict(tab)
-  tab.key_up("shift")
-  for (delay, is_meant_for_play) in [(300ms, true), (500ms, false)] {
-    wait(delay)
-    match control {
-      "space" => tab.press("space")
-      "mouse" => tab.click(canvas())
-      else => tab.tap(canvas())
-    }
-
-    // A press on a diagram never does anything.
-    is_on_diagram = result.starts_with("Goal") and control != "space"
-    expect (heading(tab) == result) == (is_meant_for_play or is_on_diagram)
-  }
 }

@@ -1,7 +1,7 @@
 // A press that was meant for the ball, and lands where the result's panel has just appeared.
 import test_tabs { BoundingBox, BrowserTab, css, wait }
-import ./playing {
-  canvas, heading, open_on_phone, open_sized, play_on_from, sign, slider, fresh_verdict,
+import ./helpers/steps {
+  canvas, fresh_verdict, heading, open_game, open_on_phone, open_sized, play_on_from, sign, slider,
 }
 import ./vector { Vector }
 
@@ -25,6 +25,40 @@ fn drag_to_sprint(tab: BrowserTab) {
   tip = if screen.height > screen.width { Vector(100.0, 10.0) } else { Vector(180.0, 90.0) }
   tab.finger_down(canvas(), 100.0, 90.0)
   tab.finger_move(canvas(), tip.x, tip.y)
+}
+
+test "a kick that comes just too late for a goal doesn't skip its replay" {
+  set_time_limit(120s)
+  tab = open_game()
+  tab.key_down("shift")
+  tab.key_down("right")
+  expect fresh_verdict(tab) == sprint_goal
+  tab.press("space")
+  expect heading(tab) == sprint_goal
+}
+
+// In Pudding Lane a sprint scores, and in Curbstone Way it's tackled.
+test "a result outlasts a kick or a drag that was meant for play, and later gives way to one" {
+  set_time_limit(120s)
+  (street, control) = (each("Pudding Lane", "Curbstone Way"), each("space", "mouse", "finger"))
+  tab = open_game()
+  tab.click("{street}, 0 stars")
+  tab.key_down("shift")
+  tab.key_down("right")
+  result = fresh_verdict(tab)
+  tab.key_up("shift")
+  for (delay, is_meant_for_play) in [(300ms, true), (500ms, false)] {
+    wait(delay)
+    match control {
+      "space" => tab.press("space")
+      "mouse" => tab.click(canvas())
+      else => tab.tap(canvas())
+    }
+
+    // A press on a diagram never does anything.
+    is_on_diagram = result.starts_with("Goal") and control != "space"
+    expect (heading(tab) == result) == (is_meant_for_play or is_on_diagram)
+  }
 }
 
 test "a late tap where Kick or Stop was leaves the goal to be replayed" {

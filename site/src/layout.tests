@@ -1,5 +1,5 @@
 import test_tabs { BoundingBox, BrowserTab, TestColor, css, wait }
-import ./playing { canvas, open_game, open_on_phone, play_on_from, verdict, watch_demo }
+import ./helpers/steps { canvas, open_game, open_on_phone, play_on_from, verdict, watch_demo }
 import ./vector { Vector }
 
 with test_tabs

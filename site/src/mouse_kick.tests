@@ -2,7 +2,7 @@
 import math { tau }
 import random
 import test_tabs { BrowserTab, wait }
-import ./playing { Picture, canvas, open_sized, touches }
+import ./helpers/steps { Picture, canvas, open_sized, touches }
 import ./rules/fixtures { record }
 import ./rules/foresight { next_strike }
 import ./rules/game { Game }

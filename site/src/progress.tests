@@ -1,5 +1,5 @@
 import test_tabs { css, wait }
-import ./playing { heading, open_game, touches, verdict }
+import ./helpers/steps { heading, open_game, touches, verdict }
 
 with test_tabs
 

@@ -1,5 +1,5 @@
 import test_tabs { BrowserTab, css, wait }
-import ./playing { Picture, canvas, open_game, open_wide, touches }
+import ./helpers/steps { Picture, canvas, open_game, open_wide, touches }
 import ./rules/ball { Ball }
 import ./rules/fixtures { record }
 import ./rules/foresight { whole_roll }

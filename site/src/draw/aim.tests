@@ -1,5 +1,5 @@
 import test_tabs { wait }
-import ../playing { Picture, open_wide, sign, touches }
+import ../helpers/steps { Picture, open_wide, sign, touches }
 
 with test_tabs
 

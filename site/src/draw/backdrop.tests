@@ -1,5 +1,5 @@
 import test_tabs { wait }
-import ../playing { Picture, open_wide }
+import ../helpers/steps { Picture, open_wide }
 import ../rules/game { Game }
 import ../rules/ground { Surface }
 import ../vector { in_cm }

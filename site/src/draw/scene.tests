@@ -1,6 +1,6 @@
 // These read the canvas in the middle of play, and compare it with the same game played natively.
 import test_tabs { TestColor, wait }
-import ../playing { Picture, canvas, open_on_phone, open_wide, sign }
+import ../helpers/steps { Picture, canvas, open_on_phone, open_wide, sign }
 import ../rules/defender { visible_path }
 import ../rules/fixtures { record_demo }
 import ../rules/foresight { whole_roll }

@@ -1,5 +1,6 @@
+// A diagram and its replay, as the page shows them.
 import test_tabs { TestColor, css, wait }
-import ./playing {
+import ./helpers/steps {
   Picture, canvas, hold_replay_at, open_game, open_sized, open_wide, slider, verdict,
 }
 import ./rules/fixtures { record_demo }

@@ -1,6 +1,6 @@
 // Stopping the ball, on the page. Each place is worked out by playing the same moves natively.
 import test_tabs { BrowserTab, css, wait }
-import ./playing {
+import ./helpers/steps {
   Picture, canvas, heading, hold_replay_at, open_game, open_on_phone, open_wide, play_on_from, sign,
   slider, story_lines, touches, verdict,
 }

@@ -1,9 +1,10 @@
 // A page's rules run as JavaScript, and a test's run natively. These play each street both ways.
 import test_tabs { css, wait }
-import ./playing { open_game, verdict }
+import ./helpers/steps { open_game, verdict }
 import ./rules/fixtures { record, record_demo }
 import ./rules/player { jog_speed }
 import ./rules/point { Point }
+import ./rules/streets { streets }
 import ./story { describe_tackle, story }
 
 with test_tabs

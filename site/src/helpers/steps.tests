@@ -1,8 +1,8 @@
 // Steps and questions that the page tests share.
 import math { tau }
 import test_tabs { BrowserTab, TestColor, becomes_true, css, open_blank_tab, role, wait }
-import ./rules/point { Point }
-import ./vector { Vector, in_cm }
+import ../rules/point { Point }
+import ../vector { Vector, in_cm }
 
 pub fn canvas() -> Text { css("canvas") }
 

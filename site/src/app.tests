@@ -1,5 +1,7 @@
 import test_tabs { TestColor, css, wait }
-import ./helpers/steps { canvas, heading, open_game, open_on_phone, sign, touches, verdict }
+import ./helpers/steps {
+  canvas, heading, hold, lead_wide, open_game, open_on_phone, sign, start_sprint, touches, verdict,
+}
 
 with test_tabs
 
@@ -29,11 +31,7 @@ test "an arrow key kicks off and dribbles to a goal, with no touches during the 
 test "the mouse leads the child, and a ball past the crates is wide" {
   set_time_limit(120s)
   tab = open_game()
-  tab.click("Kick off")
-  tab.point_at(canvas(), 1090.0, 285.0)
-  wait(7s)
-  tab.point_at(canvas(), 1090.0, 520.0)
-  expect verdict(tab) == "Wide!"
+  expect lead_wide(tab) == "Wide!"
 }
 
 test "standing still loses the ball, and trying again starts afresh" {
@@ -59,8 +57,7 @@ test "a break stops the clock, and R starts over" {
 
 test "Escape takes a break in the middle of a sprint" {
   tab = open_game()
-  tab.key_down("shift")
-  tab.key_down("right")
+  start_sprint(tab)
   wait(500ms)
   tab.press("escape")
   expect heading(tab) == "Taking a break"
@@ -128,9 +125,7 @@ test "a kick is aimed in real time during a pause, and waits for the cart to go"
 test "holding a kick far from the ball doesn't slow time" {
   tab = open_game()
   tab.click("Kick off")
-  tab.key_down("space")
-  wait(1s)
-  tab.key_up("space")
+  hold(tab, "space", 1s)
   wait(1s)
   expect sign(tab) == "Handcart in 2.1 s"
   tab.key_down("space")

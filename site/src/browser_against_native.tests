@@ -1,6 +1,8 @@
 // A page's rules run as JavaScript, and a test's run natively. These play each street both ways.
 import test_tabs { css, wait }
-import ./helpers/steps { open_game, verdict }
+import ./helpers/steps {
+  choose_street, heading, last_moment, open_game, story_lines, verdict, watch_demo,
+}
 import ./rules/fixtures { record, record_demo }
 import ./rules/player { jog_speed }
 import ./rules/point { Point }
@@ -14,11 +16,10 @@ test "each street's demo ends on the same tick in the browser, with the same sto
   shown = each(streets)
   (_, native) = record_demo(shown)
   tab = open_game()
-  tab.click("{shown.name}, 0 stars")
-  tab.click("Show me how")
-  expect verdict(tab) == "Like that, in {native.touches()} touches!"
-  expect tab.attribute("Moment of the replay", "max") == "{native.last_tick()}"
-  expect tab.texts(css(".story li")) == story(native)
+  watch_demo(tab, shown.name)
+  expect heading(tab) == "Like that, in {native.touches()} touches!"
+  expect last_moment(tab) == native.last_tick()
+  expect story_lines(tab) == story(native)
   expect tab.count(css(".won")) == 3
 }
 
@@ -27,7 +28,7 @@ test "a straight jog up each street ends the same way in the browser" {
   jogged = each(streets)
   (ended, native) = record(jogged.layout, [(1500, :run(Point { x: jog_speed }))])
   tab = open_game()
-  tab.click("{jogged.name}, 0 stars")
+  choose_street(tab, jogged.name)
   tab.key_down("right")
   expect verdict(tab) == match ended.outcome {
     some(:tackled(child)) => describe_tackle(child, jogged.layout.timetable.timing(ended.tick))

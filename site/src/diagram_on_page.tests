@@ -1,7 +1,8 @@
 // A diagram and its replay, as the page shows them.
 import test_tabs { TestColor, css, wait }
 import ./helpers/steps {
-  Picture, canvas, hold_replay_at, open_game, open_sized, open_wide, slider, verdict,
+  Picture, canvas, heading, hold_replay_at, open_game, open_sized, open_wide, slider, verdict,
+  watch_demo,
 }
 import ./rules/fixtures { record_demo }
 import ./rules/point { Point }
@@ -23,9 +24,9 @@ test "a goal's diagram is gold for the pause, and follows the slider" with test_
   expect diagram.color_at(Vector(1000.0, 500.0)).b > gold.b
   expect diagram.color_at(Vector(260.0, 478.0)) == chalk
 
-  tab.type("Moment of the replay", "100")
+  tab.type(slider, "100")
   wait(1s)
-  expect tab.value("Moment of the replay") == "100"
+  expect tab.value(slider) == "100"
   expect diagram.color_at(Vector(1450.0, 500.0)).r < 60
 
   tab.click("Replay")
@@ -39,9 +40,7 @@ test "each street's diagram has the ball, touches, bounces and pauses of a nativ
   street = each(streets)
   (_, native) = record_demo(street)
   tab = open_wide()
-  tab.click("{street.name}, 0 stars")
-  tab.click("Show me how")
-  expect verdict(tab).starts_with("Like that")
+  watch_demo(tab, street.name)
   diagram = Picture.above_panel(tab)
   hold_replay_at(tab, native.last_tick())
   wait(2s)
@@ -67,9 +66,7 @@ test "a diagram has each child and each point that's chased, at the slider's mom
     with test_tabs {
   set_time_limit(120s)
   tab = open_wide()
-  tab.click("Curbstone Way, 0 stars")
-  tab.click("Show me how")
-  expect verdict(tab).starts_with("Like that")
+  watch_demo(tab, "Curbstone Way")
   wait(2s)
   diagram = Picture.above_panel(tab)
   for tick in [50, 100, 150] {
@@ -95,8 +92,7 @@ test "a diagram has each child and each point that's chased, at the slider's mom
 test "a pause's caption is on the screen of a small laptop" with test_tabs {
   set_time_limit(120s)
   tab = open_sized(1366, 650)
-  tab.click("Show me how")
-  expect verdict(tab).starts_with("Like that")
+  watch_demo(tab, "Pudding Lane")
   hold_replay_at(tab, record_demo(streets[0]).1.last_tick())
   wait(2s)
   rows = List.filled_by(20, row => 2.0 * F64(row)).filter(y => {
@@ -111,9 +107,8 @@ test "two buttons step through the touches and the start of the pause, by click 
   set_time_limit(120s)
   (previous, next) = ("Previous touch, bounce or pause", "Next touch, bounce or pause")
   tab = open_game()
-  tab.click("High Street, 0 stars")
-  tab.click("Show me how")
-  expect verdict(tab) == "Like that, in 5 touches!"
+  watch_demo(tab, "High Street")
+  expect heading(tab) == "Like that, in 5 touches!"
   hold_replay_at(tab, 0)
   expect tab.is_disabled(previous) and not tab.is_disabled(next)
   for stop in [13, 28, 43, 87, 174, 190] {

@@ -1,7 +1,8 @@
 // A press that was meant for the ball, and lands where the result's panel has just appeared.
 import test_tabs { BoundingBox, BrowserTab, css, wait }
 import ./helpers/steps {
-  canvas, fresh_verdict, heading, open_game, open_on_phone, open_sized, play_on_from, sign, slider,
+  canvas, choose_street, fresh_verdict, heading, last_moment, open_game, open_on_phone, open_sized,
+  play_on_from, sign, slider, start_sprint,
 }
 import ./vector { Vector }
 
@@ -30,8 +31,7 @@ fn drag_to_sprint(tab: BrowserTab) {
 test "a kick that comes just too late for a goal doesn't skip its replay" {
   set_time_limit(120s)
   tab = open_game()
-  tab.key_down("shift")
-  tab.key_down("right")
+  start_sprint(tab)
   expect fresh_verdict(tab) == sprint_goal
   tab.press("space")
   expect heading(tab) == sprint_goal
@@ -42,9 +42,8 @@ test "a result outlasts a kick or a drag that was meant for play, and later give
   set_time_limit(120s)
   (street, control) = (each("Pudding Lane", "Curbstone Way"), each("space", "mouse", "finger"))
   tab = open_game()
-  tab.click("{street}, 0 stars")
-  tab.key_down("shift")
-  tab.key_down("right")
+  choose_street(tab, street)
+  start_sprint(tab)
   result = fresh_verdict(tab)
   tab.key_up("shift")
   for (delay, is_meant_for_play) in [(300ms, true), (500ms, false)] {
@@ -79,7 +78,7 @@ test "a late tap where Kick or Stop was leaves the goal to be replayed" {
   tab.finger_up()
   wait(7s)
   expect heading(tab) == sprint_goal and tab.is_visible("1 goal")
-  expect tab.value(slider) == "567" and tab.attribute(slider, "max") == "567"
+  expect tab.value(slider) == "567" and last_moment(tab) == 567
 }
 
 test "a late finger does nothing when it's lifted afterward, and a fresh tap does" {
@@ -100,7 +99,7 @@ test "a late finger does nothing when it's lifted afterward, and a fresh tap doe
 
 fn lose_to_mabel() -> BrowserTab {
   tab = open_sized(1280, 720)
-  tab.click("Market Row, 0 stars")
+  choose_street(tab, "Market Row")
   tab.key_down("right")
   expect fresh_verdict(tab).starts_with("Mabel got there")
   tab.key_up("right")
@@ -132,14 +131,13 @@ test "the keys and the header work as soon as an attempt has ended" {
 // Plays to a result, and then to the same one as practice from its last fifth of a second. After
 // that, Enter twice comes to it again.
 fn rehearse_ending(tab: BrowserTab, is_goal: Bool) {
-  tab.click(if is_goal { "Pudding Lane, 0 stars" } else { "Curbstone Way, 0 stars" })
+  choose_street(tab, if is_goal { "Pudding Lane" } else { "Curbstone Way" })
   drag_to_sprint(tab)
   expect fresh_verdict(tab).starts_with("Goal") == is_goal
   tab.finger_up()
   wait(1s)
   if not is_goal { tab.click("See what happened") }
-  last_tick = tab.attribute(slider, "max")?.to_int() else panic("the slider has no end")
-  play_on_from(tab, last_tick - 12)
+  play_on_from(tab, last_moment(tab) - 12)
   tab.press("enter")
   _ = fresh_verdict(tab)
 }

@@ -1,5 +1,8 @@
 import test_tabs { BoundingBox, BrowserTab, TestColor, css, wait }
-import ./helpers/steps { canvas, open_game, open_on_phone, play_on_from, verdict, watch_demo }
+import ./helpers/steps {
+  canvas, choose_street, open_game, open_on_phone, play_on_from, sprint_to_goal, stand_still_in,
+  verdict, watch_demo,
+}
 import ./vector { Vector }
 
 with test_tabs
@@ -37,13 +40,11 @@ test "every control is on the screen in any window, before a kickoff and after a
   set_time_limit(120s)
   tab = if each(true, false) { open_on_phone() } else { open_game() }
   expect misfits(tab) == []
-  tab.key_down("shift")
-  tab.key_down("right")
-  expect verdict(tab).starts_with("Goal")
+  expect sprint_to_goal(tab).starts_with("Goal")
   expect misfits(tab) == []
 
   // This street has the longest tip.
-  tab.click("Curbstone Way, 0 stars")
+  choose_street(tab, "Curbstone Way")
   expect misfits(tab) == []
 }
 
@@ -70,7 +71,7 @@ test "every control is on the screen in any window, after the wordiest goal" {
   set_time_limit(120s)
   tab = open_on_phone()
   tab.resize(1100, 620)
-  tab.click("High Street, 0 stars")
+  choose_street(tab, "High Street")
   tab.click("Kick off")
   wait(600ms)
   tab.key_down("right")
@@ -142,9 +143,7 @@ fn expect_uncrowded(tab: BrowserTab) {
 test "the whole street, the key and every button show, for a miss and for a practice goal" {
   set_time_limit(120s)
   tab = if each(true, false) { open_on_phone() } else { open_game() }
-  tab.click("Knocker Street, 0 stars")
-  tab.click("Kick off")
-  _ = verdict(tab)
+  _ = stand_still_in(tab, "Knocker Street")
   tab.click("See what happened")
   expect_uncrowded(tab)
 

@@ -1,19 +1,13 @@
 import test_tabs { BrowserTab, css, wait }
 import ./helpers/steps {
-  Picture, canvas, heading, hold_replay_at, open_game, open_wide, sign, slider, story_lines,
-  verdict,
+  Picture, canvas, heading, hold_replay_at, last_moment, lead_wide, open_game, open_wide, sign,
+  slider, stand_still_in, story_lines,
 }
 import ./rules/point { Point }
 
 with test_tabs
 
 const orange = "#ff8a3d"
-
-fn stand_still_in(tab: BrowserTab, street: Str) -> Text {
-  tab.click("{street}, 0 stars")
-  tab.click("Kick off")
-  verdict(tab)
-}
 
 test "a tackle's diagram opens at its ending, which stays marked, with the defender at the ball" {
   set_time_limit(120s)
@@ -23,7 +17,7 @@ test "a tackle's diagram opens at its ending, which stays marked, with the defen
   tab.click("See what happened")
   wait(2s)
   expect heading(tab) == "Otto got there 0.2 s before the cart" and tab.is_focused("Try again")
-  expect tab.value(slider) == "393" and tab.attribute(slider, "max") == "393"
+  expect tab.value(slider) == "393" and last_moment(tab) == 393
   expect story_lines(tab) == [] and tab.texts(css(".key li")).last() == "Tackle"
 
   // Otto has come down the middle, and reaches the ball from 42 cm.
@@ -53,11 +47,7 @@ test "a tackle after a cart says so, and its diagram has that pause" {
 test "a wide ball has a diagram too" {
   set_time_limit(120s)
   tab = open_game()
-  tab.click("Kick off")
-  tab.point_at(canvas(), 1090.0, 285.0)
-  wait(7s)
-  tab.point_at(canvas(), 1090.0, 520.0)
-  expect verdict(tab) == "Wide!"
+  expect lead_wide(tab) == "Wide!"
   tab.click("See what happened")
   wait(2s)
   expect heading(tab) == "Wide!" and tab.texts(css(".key li")).last() == "Wide"

@@ -2,7 +2,7 @@
 import math { tau }
 import random
 import test_tabs { BrowserTab, wait }
-import ./helpers/steps { Picture, canvas, open_sized, touches }
+import ./helpers/steps { Picture, canvas, hold, open_sized, touches }
 import ./rules/fixtures { record }
 import ./rules/foresight { next_strike }
 import ./rules/game { Game }
@@ -144,9 +144,7 @@ test "a kick that's held with Space goes the way of the keys, wherever the mouse
   picture = stand_at_kickoff(tab)
   point_at(picture, kickoff_spot + Vector(0.0, -250.0))
   tab.key_down("s")
-  tab.key_down("space")
-  wait(500ms)
-  tab.key_up("space")
+  hold(tab, "space", 500ms)
   tab.key_up("s")
   wait(1s)
   expect_shown(picture, kicked(aimed_at_kickoff(), Vector(0.0, half_second_speed), stand))

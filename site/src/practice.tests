@@ -1,7 +1,8 @@
 import test_tabs { BrowserTab, css, wait }
 import ./helpers/steps {
-  Picture, canvas, heading, hold_replay_at, open_game, open_on_phone, open_wide, play_on_from, sign,
-  slider, story_lines, touches, verdict, watch_demo,
+  Picture, canvas, heading, hold_replay_at, last_moment, open_game, open_on_phone, open_wide,
+  play_on_from, sign, slider, sprint_to_goal, stand_still_in, story_lines, touches, verdict,
+  watch_demo,
 }
 import ./rules/fixtures { record_demo }
 import ./rules/streets { streets }
@@ -10,10 +11,6 @@ import ./vector { Vector, in_cm }
 with test_tabs
 
 fn is_practice(tab: BrowserTab) -> Bool { tab.is_visible("Practice") }
-
-fn last_moment(tab: BrowserTab) -> Int {
-  tab.attribute(slider, "max")?.to_int() else panic("no slider")
-}
 
 // Carries on, and returns what the signs say at once.
 fn carry_on(tab: BrowserTab) -> (Text, Text) {
@@ -103,9 +100,7 @@ test "at the slider's end the last touch is retried, on a phone too" {
 test "with no touch to retry, practice starts at the kickoff, and a press on the street stays in it" {
   set_time_limit(120s)
   tab = open_game()
-  tab.click("Curbstone Way, 0 stars")
-  tab.click("Kick off")
-  _ = verdict(tab)
+  _ = stand_still_in(tab, "Curbstone Way")
   tab.click("See what happened")
   tab.click("Retry the last touch")
   expect carry_on(tab) == ("0 touches", "Handcart in 6.7 s")
@@ -113,15 +108,6 @@ test "with no touch to retry, practice starts at the kickoff, and a press on the
   wait(1s)
   tab.tap(canvas())
   expect heading(tab) == "Ready to play on" and is_practice(tab)
-}
-
-fn sprint_to_goal(tab: BrowserTab) -> Text {
-  tab.key_down("shift")
-  tab.key_down("right")
-  result = verdict(tab)
-  tab.key_up("right")
-  tab.key_up("shift")
-  result
 }
 
 test "a goal stays counted once, however often the ball crosses again, and R plays for real" {

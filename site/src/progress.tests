@@ -1,5 +1,8 @@
 import test_tabs { css, wait }
-import ./helpers/steps { heading, open_game, touches, verdict }
+import ./helpers/steps {
+  choose_street, heading, open_game, slider, sprint_to_goal, start_demo, start_sprint, story_lines,
+  touches, verdict, watch_demo,
+}
 
 with test_tabs
 
@@ -7,10 +10,7 @@ test "a goal counts once, however often it's replayed, and is still there after 
   set_time_limit(120s)
   tab = open_game()
   expect tab.is_visible("0 goals")
-  tab.key_down("shift")
-  tab.key_down("right")
-  expect verdict(tab) == "Goal, in 6 touches!"
-  tab.key_up("shift")
+  expect sprint_to_goal(tab) == "Goal, in 6 touches!"
   expect tab.texts(css(".won")) == ["★ Score a goal", "★ Score in 7 touches or fewer"]
   tab.click("Replay")
   wait(7s)
@@ -28,8 +28,7 @@ test "a goal counts once, however often it's replayed, and is still there after 
 test "goals in two tabs at once both count, and so do their stars" {
   set_time_limit(120s)
   (first, second) = (open_game(), open_game())
-  first.key_down("shift")
-  first.key_down("right")
+  start_sprint(first)
   second.key_down("right")
   expect verdict(first) == "Goal, in 6 touches!"
   expect verdict(second) == "Goal, in 15 touches!"
@@ -42,7 +41,7 @@ test "choosing a street in the middle of play starts afresh, and a lost ball cou
   tab = open_game()
   tab.click("Kick off")
   wait(500ms)
-  tab.click("Curbstone Way, 0 stars")
+  choose_street(tab, "Curbstone Way")
   expect heading(tab) == "Curbstone Way" and tab.is_focused("Kick off")
   tab.key_down("right")
   expect verdict(tab) == "Otto got there 4.5 s before the cart"
@@ -52,12 +51,11 @@ test "choosing a street in the middle of play starts afresh, and a lost ball cou
 test "a demo ignores the controls and is replayed, but wins nothing for the player" {
   set_time_limit(120s)
   tab = open_game()
-  tab.click("Curbstone Way, 0 stars")
-  tab.click("Show me how")
+  start_demo(tab, "Curbstone Way")
   tab.key_down("left")
   tab.press("space")
   expect verdict(tab) == "Like that, in 4 touches!"
-  expect tab.texts(css(".story li"))[..3] == ["3 touches", "off a curb", "1 touch"]
+  expect story_lines(tab)[..3] == ["3 touches", "off a curb", "1 touch"]
   tab.click("Let me try")
   expect heading(tab) == "Curbstone Way" and tab.is_visible("0 goals")
   expect tab.count(css(".won")) == 0
@@ -66,10 +64,8 @@ test "a demo ignores the controls and is replayed, but wins nothing for the play
 test "after the last street's demo, the player's own goal starts afresh and counts for that street" {
   set_time_limit(120s)
   tab = open_game()
-  tab.click("High Street, 0 stars")
-  tab.click("Show me how")
-  expect verdict(tab).starts_with("Like that")
-  tab.type("Moment of the replay", "100")
+  watch_demo(tab, "High Street")
+  tab.type(slider, "100")
   tab.click("Let me try")
   tab.click("Kick off")
   expect touches(tab) == "0 touches"
@@ -81,7 +77,7 @@ test "after the last street's demo, the player's own goal starts afresh and coun
   tab.key_down("shift")
   expect verdict(tab).starts_with("Goal, in")
   tab.key_up("shift")
-  expect tab.value("Moment of the replay") == "0"
+  expect tab.value(slider) == "0"
   expect tab.is_visible("1 goal") and tab.is_visible("High Street, 2 stars")
   tab.click("Back to the first street")
   expect heading(tab) == "Pudding Lane" and tab.is_visible("Pudding Lane, 0 stars")

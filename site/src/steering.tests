@@ -1,5 +1,5 @@
 import test_tabs { BrowserTab, css, wait }
-import ./helpers/steps { Picture, canvas, open_game, open_wide, touches }
+import ./helpers/steps { Picture, canvas, hold, open_game, open_wide, touches }
 import ./rules/ball { Ball }
 import ./rules/fixtures { record }
 import ./rules/foresight { whole_roll }
@@ -23,9 +23,7 @@ test "each arrow and letter jogs its own way, until it's let go" {
   ] {
     (native, _) = record(streets[0].layout, [(36, :run(velocity)), (84, :run(Point {}))])
     for key in keys {
-      tab.key_down(key)
-      wait(600ms)
-      tab.key_up(key)
+      hold(tab, key, 600ms)
       wait(1400ms)
       expect picture.shows(white, in_cm(native.ball.position))
       expect picture.shows(scarlet, in_cm(native.player.position) - Vector(0.0, 66.0))
@@ -91,11 +89,7 @@ fn kick_off_with(tab: BrowserTab, control: Control) {
 fn dribble_with(tab: BrowserTab, control: Control) {
   kick_off_with(tab, control)
   match control {
-    :keys => {
-      tab.key_down("right")
-      wait(500ms)
-      tab.key_up("right")
-    }
+    :keys => { hold(tab, "right", 500ms) }
     :mouse => {
       tab.point_at(canvas(), 400.0, 285.0)
       wait(500ms)

@@ -1,8 +1,8 @@
 // Stopping the ball, on the page. Each place is worked out by playing the same moves natively.
 import test_tabs { BrowserTab, css, wait }
 import ./helpers/steps {
-  Picture, canvas, heading, hold_replay_at, open_game, open_on_phone, open_wide, play_on_from, sign,
-  slider, story_lines, touches, verdict,
+  Picture, canvas, choose_street, heading, hold, hold_replay_at, last_moment, open_game,
+  open_on_phone, open_wide, play_on_from, sign, slider, start_demo, story_lines, touches, verdict,
 }
 import ./rules/ball { top_ball_speed }
 import ./rules/fixtures { record }
@@ -35,12 +35,6 @@ fn shows_ball(tab: BrowserTab, game: Game) -> Bool {
 
 fn shows_player(tab: BrowserTab, game: Game) -> Bool {
   Picture.in_play(tab).shows("#e2402f", in_cm(game.player.position) - Vector(0.0, 66.0))
-}
-
-fn hold(tab: BrowserTab, key: Str, time: Duration) {
-  tab.key_down(key)
-  wait(time)
-  tab.key_up(key)
 }
 
 test "holding X stops a dribble promptly, and letting go carries it on" {
@@ -97,7 +91,7 @@ test "Otto takes a stopped ball, and the diagram numbers the stop at that spot" 
   spots = native.marks.map(mark => native.ball_at(mark.tick))
   expect spots.size == 4 and spots[3] == ended.ball.position
   tab = open_wide()
-  tab.click("Curbstone Way, 0 stars")
+  choose_street(tab, "Curbstone Way")
   tab.key_down("right")
   wait(1s)
   tab.key_down("x")
@@ -276,10 +270,9 @@ test "the help tells of Stop, for keys and for touch" {
 test "X does nothing in a demo" {
   set_time_limit(120s)
   tab = open_game()
-  tab.click("High Street, 0 stars")
-  tab.click("Show me how")
+  start_demo(tab, "High Street")
   hold(tab, "x", 2s)
-  expect verdict(tab) == "Like that, in 5 touches!" and tab.attribute(slider, "max") == "412"
+  expect verdict(tab) == "Like that, in 5 touches!" and last_moment(tab) == 412
 }
 
 test "a break drops a stop, and X does nothing on a break or before the kickoff" {
@@ -312,7 +305,7 @@ test "a stop that's still held doesn't outlast its attempt" {
 test "playing on from just before a stop doesn't stop the ball again" {
   set_time_limit(120s)
   tab = open_game()
-  tab.click("Curbstone Way, 0 stars")
+  choose_street(tab, "Curbstone Way")
   hold(tab, "right", 1s)
   tab.key_down("x")
   expect verdict(tab).starts_with("Otto got there")

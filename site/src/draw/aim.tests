@@ -1,5 +1,5 @@
 import test_tabs { wait }
-import ../helpers/steps { Picture, open_wide, sign, touches }
+import ../helpers/steps { Picture, choose_street, open_wide, sign, touches }
 
 with test_tabs
 
@@ -23,7 +23,7 @@ fn ball_along(picture: Picture, y: F64, near: F64) -> F64 {
 test "the ball is at the yellow's start as the cart enters, and at its end as the cart leaves" {
   set_time_limit(120s)
   tab = open_wide()
-  tab.click("Market Row, 0 stars")
+  choose_street(tab, "Market Row")
   tab.click("Kick off")
   picture = Picture.in_play(tab)
   wait(2100ms)
@@ -47,7 +47,7 @@ test "the ball is at the yellow's start as the cart enters, and at its end as th
 test "there's no yellow for a kick that would stop before the cart" {
   set_time_limit(120s)
   tab = open_wide()
-  tab.click("Curbstone Way, 0 stars")
+  choose_street(tab, "Curbstone Way")
   tab.click("Kick off")
   tab.key_down("space")
 

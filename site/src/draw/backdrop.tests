@@ -1,5 +1,5 @@
 import test_tabs { wait }
-import ../helpers/steps { Picture, open_wide }
+import ../helpers/steps { Picture, choose_street, open_wide }
 import ../rules/game { Game }
 import ../rules/ground { Surface }
 import ../vector { in_cm }
@@ -14,7 +14,7 @@ test "in every street, each thing that the ball bounces off is drawn where it is
   set_time_limit(120s)
   tab = open_wide()
   for street in streets {
-    tab.click("{street.name}, 0 stars")
+    choose_street(tab, street.name)
     wait(2s)
     picture = Picture.above_panel(tab)
     for block in Game(street.layout).blocks {

@@ -1,6 +1,6 @@
 // These read the canvas in the middle of play, and compare it with the same game played natively.
 import test_tabs { TestColor, wait }
-import ../helpers/steps { Picture, canvas, open_on_phone, open_wide, sign }
+import ../helpers/steps { Picture, canvas, choose_street, open_on_phone, open_wide, sign }
 import ../rules/defender { visible_path }
 import ../rules/fixtures { record_demo }
 import ../rules/foresight { whole_roll }
@@ -19,7 +19,7 @@ const defender_shirt = "#2f6fc4"
 
 fn start(street: Str, button: Str) -> Picture {
   tab = open_wide()
-  tab.click("{street}, 0 stars")
+  choose_street(tab, street)
   tab.click(button)
   Picture.in_play(tab)
 }

@@ -44,17 +44,63 @@ pub fn verdict(tab: BrowserTab) -> Text {
   result
 }
 
+pub fn hold(tab: BrowserTab, key: Str, time: Duration) {
+  tab.key_down(key)
+  wait(time)
+  tab.key_up(key)
+}
+
+// This is for a street that has no stars yet.
+pub fn choose_street(tab: BrowserTab, street: Str) { tab.click("{street}, 0 stars") }
+
+pub fn stand_still_in(tab: BrowserTab, street: Str) -> Text {
+  choose_street(tab, street)
+  tab.click("Kick off")
+  verdict(tab)
+}
+
+pub fn start_demo(tab: BrowserTab, street: Str) {
+  choose_street(tab, street)
+  tab.click("Show me how")
+}
+
+pub fn watch_demo(tab: BrowserTab, street: Str) {
+  start_demo(tab, street)
+  expect verdict(tab).starts_with("Like that")
+}
+
+// Kicks off, and leaves both keys down.
+pub fn start_sprint(tab: BrowserTab) {
+  tab.key_down("shift")
+  tab.key_down("right")
+}
+
+pub fn sprint_to_goal(tab: BrowserTab) -> Text {
+  start_sprint(tab)
+  result = verdict(tab)
+  tab.key_up("right")
+  tab.key_up("shift")
+  result
+}
+
+// Leads the child up Pudding Lane with the mouse, and then past the right-hand crate.
+pub fn lead_wide(tab: BrowserTab) -> Text {
+  tab.click("Kick off")
+  tab.point_at(canvas(), 1090.0, 285.0)
+  wait(7s)
+  tab.point_at(canvas(), 1090.0, 520.0)
+  verdict(tab)
+}
+
 pub const slider = "Moment of the replay"
+
+pub fn last_moment(tab: BrowserTab) -> Int {
+  tab.attribute(slider, "max")?.to_int() else panic("the slider has no end")
+}
 
 pub fn hold_replay_at(tab: BrowserTab, tick: Int) {
   tab.type(slider, "{tick}")
   wait(100ms)
-}
-
-pub fn watch_demo(tab: BrowserTab, street: Str) {
-  tab.click("{street}, 0 stars")
-  tab.click("Show me how")
-  expect verdict(tab).starts_with("Like that")
 }
 
 pub fn play_on_from(tab: BrowserTab, tick: Int) {

@@ -1,4 +1,5 @@
-import test_tabs { TestColor, css, wait }
+import test_tabs { css, wait }
+import ./helpers/colors
 import ./helpers/steps {
   canvas, heading, hold, lead_wide, open_game, open_on_phone, sign, start_sprint, touches, verdict,
 }
@@ -191,8 +192,7 @@ test "on a phone a kick is aimed in the way that the help says" {
 
   // It has gone straight to the left. The screen is 11.6 m wide, and starts 3.3 m behind the ball.
   row = tab.bounding_box(canvas()).height - 330.0 * 390.0 / 1160.0
-  white = TestColor { r: 255, g: 255, b: 255, a: 255 }
   expect List
     .filled_by(40, i => 80.0 + 2.0 * F64(i))
-    .any(x => tab.color_at(canvas(), x, row) == white)
+    .any(x => tab.color_at(canvas(), x, row) == colors.ball)
 }

@@ -1,16 +1,14 @@
 // A diagram and its replay, as the page shows them.
-import test_tabs { TestColor, css, wait }
+import test_tabs { css, wait }
+import ./helpers/colors
+import ./helpers/picture { Picture }
 import ./helpers/steps {
-  Picture, canvas, heading, hold_replay_at, open_game, open_sized, open_wide, slider, verdict,
-  watch_demo,
+  canvas, heading, hold_replay_at, open_game, open_sized, open_wide, slider, verdict, watch_demo,
 }
 import ./rules/fixtures { record_demo }
 import ./rules/point { Point }
 import ./rules/streets { streets }
-import ./vector { Vector, in_cm }
-
-const chalk = TestColor { r: 255, g: 248, b: 232, a: 255 }
-const gold = TestColor { r: 255, g: 203, b: 71, a: 255 }
+import ./vector { Vector }
 
 // A jog of 3.2 m a second has the ball at about 13 m when the cart comes, and it rolls on 3 or 4 m.
 test "a goal's diagram is gold for the pause, and follows the slider" with test_tabs {
@@ -20,9 +18,9 @@ test "a goal's diagram is gold for the pause, and follows the slider" with test_
   expect verdict(tab) == "Goal, in 15 touches!"
   wait(9s)
   diagram = Picture.above_panel(tab)
-  expect diagram.color_at(Vector(1450.0, 500.0)) == gold
-  expect diagram.color_at(Vector(1000.0, 500.0)).b > gold.b
-  expect diagram.color_at(Vector(260.0, 478.0)) == chalk
+  expect diagram.color_at(Vector(1450.0, 500.0)) == colors.gold
+  expect diagram.color_at(Vector(1000.0, 500.0)).b > colors.gold.b
+  expect diagram.color_at(Vector(260.0, 478.0)) == colors.chalk
 
   tab.type(slider, "100")
   wait(1s)
@@ -31,7 +29,7 @@ test "a goal's diagram is gold for the pause, and follows the slider" with test_
 
   tab.click("Replay")
   wait(4s)
-  expect diagram.color_at(Vector(1450.0, 500.0)) == gold
+  expect diagram.color_at(Vector(1450.0, 500.0)) == colors.gold
 }
 
 test "each street's diagram has the ball, touches, bounces and pauses of a native game"
@@ -47,17 +45,17 @@ test "each street's diagram has the ball, touches, bounces and pauses of a nativ
   for mark in native.marks {
     ball = native.ball_at(mark.tick)
     expect match mark.what {
-      :touch(_) =>
-        diagram.shows_around("#fff8e8", ball, 23.0) and diagram.shows_around("#263a37", ball, 30.0)
-      :bounce(_) => diagram.shows_around("#ff9aa8", ball, 29.0)
+      :touch(_) => diagram.shows_around(colors.chalk, ball, 23.0)
+        and diagram.shows_around(colors.slate, ball, 30.0)
+      :bounce(_) => diagram.shows_around(colors.bounce, ball, 29.0)
       :pause(pause) =>
-        pause.frozen.all(child => diagram.shows_around("#8fdcff", child.position, 18.0))
+        pause.frozen.all(child => diagram.shows_around(colors.frozen_cross, child.position, 18.0))
     }
   }
 
   for tick in 0..=native.last_tick() by 40 {
     hold_replay_at(tab, tick)
-    expect diagram.shows("#ffffff", in_cm(native.ball_at(tick)))
+    expect diagram.shows_ball(native.frames[tick])
   }
 }
 
@@ -72,14 +70,14 @@ test "a diagram has each child and each point that's chased, at the slider's mom
   for tick in [50, 100, 150] {
     (native, _) = record_demo(streets[2], ticks: tick)
     hold_replay_at(tab, tick)
-    expect diagram.shows_around("#e2402f", native.player.position, 38.0)
+    expect diagram.shows_around(colors.player, native.player.position, 38.0)
     for defender in native.defenders {
-      expect diagram.shows_around("#3d7fe0", defender.position, 22.0)
-      expect diagram.shows_around("#c9b3ff", defender.target, 24.0)
+      expect diagram.shows_around(colors.defender_counter, defender.position, 22.0)
+      expect diagram.shows_around(colors.chased_ring, defender.target, 24.0)
     }
 
     // Nobody is left behind where they started.
-    expect not diagram.shows_around("#3d7fe0", Point.from_cm(1350, 500), 22.0)
+    expect not diagram.shows_around(colors.defender_counter, Point.from_cm(1350, 500), 22.0)
   }
 
   expect tab.texts(css(".key li")) == [
@@ -96,7 +94,9 @@ test "a pause's caption is on the screen of a small laptop" with test_tabs {
   hold_replay_at(tab, record_demo(streets[0]).1.last_tick())
   wait(2s)
   rows = List.filled_by(20, row => 2.0 * F64(row)).filter(y => {
-    List.filled_by(40, column => 660.0 + F64(column)).any(x => tab.color_at(canvas(), x, y) == gold)
+    List
+      .filled_by(40, column => 660.0 + F64(column))
+      .any(x => tab.color_at(canvas(), x, y) == colors.gold)
   })
 
   expect rows.size >= 4 and rows[0] > 0.0

@@ -1,4 +1,5 @@
-import test_tabs { BoundingBox, BrowserTab, TestColor, css, wait }
+import test_tabs { BoundingBox, BrowserTab, css, wait }
+import ./helpers/colors
 import ./helpers/steps {
   canvas, choose_street, open_game, open_on_phone, play_on_from, sprint_to_goal, stand_still_in,
   verdict, watch_demo,
@@ -121,7 +122,7 @@ fn street_box(tab: BrowserTab) -> BoundingBox {
 }
 
 fn is_slate(tab: BrowserTab, pixel: Vector) -> Bool {
-  tab.color_at(canvas(), pixel.x, pixel.y) == TestColor { r: 38, g: 58, b: 55, a: 255 }
+  tab.color_at(canvas(), pixel.x, pixel.y) == colors.slate
 }
 
 // The street has to be at least as long as the last of each three numbers.

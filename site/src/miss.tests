@@ -1,13 +1,13 @@
 import test_tabs { BrowserTab, css, wait }
+import ./helpers/colors
+import ./helpers/picture { Picture }
 import ./helpers/steps {
-  Picture, canvas, heading, hold_replay_at, last_moment, lead_wide, open_game, open_wide, sign,
-  slider, stand_still_in, story_lines,
+  canvas, heading, hold_replay_at, last_moment, lead_wide, open_game, open_wide, sign, slider,
+  stand_still_in, story_lines,
 }
 import ./rules/point { Point }
 
 with test_tabs
-
-const orange = "#ff8a3d"
 
 test "a tackle's diagram opens at its ending, which stays marked, with the defender at the ball" {
   set_time_limit(120s)
@@ -23,10 +23,11 @@ test "a tackle's diagram opens at its ending, which stays marked, with the defen
   // Otto has come down the middle, and reaches the ball from 42 cm.
   (ball, otto) = (Point.from_cm(260, 500), Point.from_cm(302, 500))
   diagram = Picture.above_panel(tab)
-  expect diagram.shows_around("#3d7fe0", otto, 22.0) and diagram.shows_around(orange, ball, 80.0)
+  expect diagram.shows_around(colors.defender_counter, otto, 22.0)
+    and diagram.shows_around(colors.miss, ball, 80.0)
   hold_replay_at(tab, 100)
-  expect not diagram.shows_around("#3d7fe0", otto, 22.0)
-    and diagram.shows_around(orange, ball, 80.0)
+  expect not diagram.shows_around(colors.defender_counter, otto, 22.0)
+    and diagram.shows_around(colors.miss, ball, 80.0)
 
   tab.click(canvas())
   tab.click("Replay")
@@ -56,5 +57,5 @@ test "a wide ball has a diagram too" {
   diagram = Picture.above_panel(tab)
   expect List
     .filled_by(30, row => Point.from_cm(3020, 700 + 10 * row))
-    .any(place => { diagram.shows_around(orange, place, 80.0) })
+    .any(place => { diagram.shows_around(colors.miss, place, 80.0) })
 }

@@ -2,7 +2,8 @@
 import math { tau }
 import random
 import test_tabs { BrowserTab, wait }
-import ./helpers/steps { Picture, canvas, hold, open_sized, touches }
+import ./helpers/picture { Picture, player_shirt_place }
+import ./helpers/steps { canvas, hold, open_sized, touches }
 import ./rules/fixtures { record }
 import ./rules/foresight { next_strike }
 import ./rules/game { Game }
@@ -50,10 +51,9 @@ fn kicked(take game: Game, velocity: Vector, next: Intent) -> Game {
 
 // The ball is white for 15 cm around its middle, which is under 3° once it has rolled for a second.
 fn expect_shown(picture: Picture, game: Game) {
-  (ball, shirt) = (in_cm(game.ball.position), in_cm(game.player.position) - Vector(0.0, 66.0))
-  expect picture.shows("#ffffff", ball)
-  is_shirt_behind_ball = (shirt - ball).length() < 18.0
-  expect is_shirt_behind_ball or picture.shows("#e2402f", shirt)
+  expect picture.shows_ball(game)
+  is_shirt_behind_ball = (player_shirt_place(game) - in_cm(game.ball.position)).length() < 18.0
+  expect is_shirt_behind_ball or picture.shows_player(game)
 }
 
 // Held for half a second, a kick has this speed, and time has slowed to 9 ticks.

@@ -1,8 +1,9 @@
 import test_tabs { BrowserTab, css, wait }
+import ./helpers/colors
+import ./helpers/picture { Picture }
 import ./helpers/steps {
-  Picture, canvas, heading, hold_replay_at, last_moment, open_game, open_on_phone, open_wide,
-  play_on_from, sign, slider, sprint_to_goal, stand_still_in, story_lines, touches, verdict,
-  watch_demo,
+  canvas, heading, hold_replay_at, last_moment, open_game, open_on_phone, open_wide, play_on_from,
+  sign, slider, sprint_to_goal, stand_still_in, story_lines, touches, verdict, watch_demo,
 }
 import ./rules/fixtures { record_demo }
 import ./rules/streets { streets }
@@ -19,10 +20,6 @@ fn carry_on(tab: BrowserTab) -> (Text, Text) {
   (touches(tab), sign(tab))
 }
 
-fn shows_player(picture: Picture, feet: Vector) -> Bool {
-  picture.shows("#e2402f", feet - Vector(0.0, 66.0))
-}
-
 test "playing on inside a demo's pause serves the rest of it, and the goal wins nothing" {
   set_time_limit(120s)
   (then, _) = record_demo(streets[6], ticks: 250)
@@ -32,13 +29,13 @@ test "playing on inside a demo's pause serves the rest of it, and the goal wins 
   play_on_from(tab, 250)
   wait(2s)
   expect is_practice(tab) and tab.is_visible("5 touches so far. Hold on! 2.2 s")
-  expect Picture.above_panel(tab).shows("#ffffff", in_cm(then.ball.position))
+  expect Picture.above_panel(tab).shows_ball(then)
   expect carry_on(tab) == ("5 touches", "Hold on! 2.2 s")
 
   // The cart leaves 130 ticks on. The player steers from then, and not the demo.
   tab.key_down("up")
   wait(2100ms)
-  expect shows_player(Picture.in_play(tab), in_cm(then.player.position))
+  expect Picture.in_play(tab).shows_player(then)
   expect verdict(tab) == "Practice goal, in 5 touches!"
   expect last_moment(tab) == 412 and is_practice(tab) and tab.is_focused("Again from there")
   expect story_lines(tab) == ["5 touches", "pause: 16.0 m past 6 frozen"]
@@ -47,10 +44,10 @@ test "playing on inside a demo's pause serves the rest of it, and the goal wins 
   hold_replay_at(tab, 380)
   wait(2s)
   diagram = Picture.above_panel(tab)
-  expect diagram.shows("#e2402f", in_cm(then.player.position) + Vector(0.0, 38.0))
-  expect then.defenders.all(child => diagram.shows("#8fdcff", in_cm(child.position)))
+  expect diagram.shows(colors.player, in_cm(then.player.position) + Vector(0.0, 38.0))
+  expect then.defenders.all(child => diagram.shows(colors.frozen_cross, in_cm(child.position)))
   hold_replay_at(tab, 412)
-  expect not diagram.shows("#e2402f", in_cm(then.player.position) + Vector(0.0, 38.0))
+  expect not diagram.shows(colors.player, in_cm(then.player.position) + Vector(0.0, 38.0))
 
   expect tab.is_visible("0 goals") and tab.is_visible("High Street, 0 stars")
   expect tab.stored(:local, "tally") is none

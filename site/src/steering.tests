@@ -1,5 +1,7 @@
 import test_tabs { BrowserTab, css, wait }
-import ./helpers/steps { Picture, canvas, hold, open_game, open_wide, touches }
+import ./helpers/colors
+import ./helpers/picture { Picture }
+import ./helpers/steps { canvas, hold, open_game, open_wide, touches }
 import ./rules/ball { Ball }
 import ./rules/fixtures { record }
 import ./rules/foresight { whole_roll }
@@ -8,10 +10,6 @@ import ./rules/streets { streets }
 import ./vector { in_cm }
 
 with test_tabs
-
-const white = "#ffffff"
-const scarlet = "#e2402f"
-const aim_red = "#e45140"  // Scarlet over chalk, both slightly faded.
 
 test "each arrow and letter jogs its own way, until it's let go" {
   set_time_limit(120s)
@@ -25,8 +23,7 @@ test "each arrow and letter jogs its own way, until it's let go" {
     for key in keys {
       hold(tab, key, 600ms)
       wait(1400ms)
-      expect picture.shows(white, in_cm(native.ball.position))
-      expect picture.shows(scarlet, in_cm(native.player.position) - Vector(0.0, 66.0))
+      expect picture.shows_ball(native) and picture.shows_player(native)
       tab.press("r")
     }
   }
@@ -49,13 +46,15 @@ test "the mouse aims and weights a kick, and the ball follows the line that's dr
 
   // The line ends in a ring of 20 cm. A mouse points to a pixel, which is 2 cm, so that may be out.
   for side in [Vector(0.0, -1.0), Vector(0.0, 1.0), Vector(1.0, 0.0)] {
-    expect [16.0, 18.0, 20.0, 22.0, 24.0].any(radius => picture.shows(aim_red, end + side * radius))
+    expect [16.0, 18.0, 20.0, 22.0, 24.0].any(
+      radius => picture.shows(colors.aiming_line, end + side * radius)
+    )
   }
 
   tab.pointer_up()
   wait(2s)
   expect touches(tab) == "1 touch"
-  expect line[100..].any(place => picture.shows(white, place))
+  expect line[100..].any(place => picture.shows(colors.ball, place))
 }
 
 test "after a key has steered, kicking off with the mouse lets the mouse lead again" {

@@ -1,8 +1,10 @@
 // Stopping the ball, on the page. Each place is worked out by playing the same moves natively.
 import test_tabs { BrowserTab, css, wait }
+import ./helpers/colors
+import ./helpers/picture { Picture }
 import ./helpers/steps {
-  Picture, canvas, choose_street, heading, hold, hold_replay_at, last_moment, open_game,
-  open_on_phone, open_wide, play_on_from, sign, slider, start_demo, story_lines, touches, verdict,
+  canvas, choose_street, heading, hold, hold_replay_at, last_moment, open_game, open_on_phone,
+  open_wide, play_on_from, sign, slider, start_demo, story_lines, touches, verdict,
 }
 import ./rules/ball { top_ball_speed }
 import ./rules/fixtures { record }
@@ -11,7 +13,7 @@ import ./rules/player { Intent, jog_speed, sprint_speed }
 import ./rules/point { Point }
 import ./rules/streets { streets }
 import ./rules/units { cm }
-import ./vector { Vector, in_cm }
+import ./vector { Vector }
 
 with test_tabs
 
@@ -29,34 +31,27 @@ const hardest_kick: List<(Int, Intent)> = [
 
 fn pudding_lane(moves: [(Int, Intent)]) -> Game { record(streets[0].layout, moves).0 }
 
-fn shows_ball(tab: BrowserTab, game: Game) -> Bool {
-  Picture.in_play(tab).shows("#ffffff", in_cm(game.ball.position))
-}
-
-fn shows_player(tab: BrowserTab, game: Game) -> Bool {
-  Picture.in_play(tab).shows("#e2402f", in_cm(game.player.position) - Vector(0.0, 66.0))
-}
-
 test "holding X stops a dribble promptly, and letting go carries it on" {
   set_time_limit(120s)
   (dribbled, stopped) = (pudding_lane([(60, jog)]), pudding_lane([(60, jog), (30, :stop)]))
   expect stopped.ball.position.is_within(130 * cm, dribbled.ball.position)
   tab = open_wide()
+  picture = Picture.in_play(tab)
   tab.key_down("right")
   wait(1s)
   expect touches(tab) == "3 touches"
   tab.key_down("x")
   for time_left in ["1.9", "1.4"] {
     wait(500ms)
-    expect touches(tab) == "4 touches" and shows_ball(tab, stopped)
+    expect touches(tab) == "4 touches" and picture.shows_ball(stopped)
     expect sign(tab) == "Handcart in {time_left} s"
     tab.key_repeat("x")
   }
 
   tab.key_up("x")
   wait(1s)
-  expect shows_ball(tab, pudding_lane([(60, jog), (60, :stop), (60, jog)]))
-  expect not shows_ball(tab, stopped)
+  expect picture.shows_ball(pudding_lane([(60, jog), (60, :stop), (60, jog)]))
+  expect not picture.shows_ball(stopped)
 }
 
 test "a tap runs down a ball that a sprint left, and then the steering is back at once" {
@@ -64,6 +59,7 @@ test "a tap runs down a ball that a sprint left, and then the steering is back a
   (left, stopped) = (pudding_lane([(60, sprint)]), pudding_lane([(60, sprint), (66, :stop)]))
   expect 400 * cm < stopped.ball.position.x - left.ball.position.x < 600 * cm
   tab = open_wide()
+  picture = Picture.in_play(tab)
   tab.key_down("shift")
   hold(tab, "right", 1s)
   tab.key_up("shift")
@@ -74,15 +70,15 @@ test "a tap runs down a ball that a sprint left, and then the steering is back a
   wait(200ms)
   expect touches(tab) == "3 touches"
   wait(400ms)
-  expect touches(tab) == "3 touches" and shows_ball(tab, stopped)
+  expect touches(tab) == "3 touches" and picture.shows_ball(stopped)
   hold(tab, "left", 500ms)
   expect touches(tab) != "3 touches"
 }
 
 // A number is slate on a disc of chalk, which is 28 cm from its middle to its edge.
 fn shows_number(diagram: Picture, center: Point) -> Bool {
-  diagram.shows_around("#fff8e8", center, 23.0)
-    and [0.0, 3.0, 6.0, 9.0].any(radius => diagram.shows_around("#263a37", center, radius))
+  diagram.shows_around(colors.chalk, center, 23.0)
+    and [0.0, 3.0, 6.0, 9.0].any(radius => diagram.shows_around(colors.slate, center, radius))
 }
 
 test "Otto takes a stopped ball, and the diagram numbers the stop at that spot" {
@@ -101,7 +97,7 @@ test "Otto takes a stopped ball, and the diagram numbers the stop at that spot" 
   expect tab.value(slider) == "254" and story_lines(tab) == ["4 touches"]
   (diagram, pin) = (Picture.above_panel(tab), spots[3].plus(Point.from_cm(0, 68)))
   expect (spots[..3] + [pin]).all(spot => shows_number(diagram, spot))
-  expect diagram.shows("#ffffff", in_cm(spots[3]))
+  expect diagram.shows_ball(ended)
   hold_replay_at(tab, 73)
   expect not shows_number(diagram, pin)
 }
@@ -122,16 +118,18 @@ test "a stop is one of a goal's touches, and the next touch doesn't hide its num
 test "a ball that's at rest needs no stop, and the steering is ignored while X is held" {
   set_time_limit(120s)
   tab = open_wide()
+  picture = Picture.in_play(tab)
   tab.click("Kick off")
   tab.key_down("x")
   if each(true, false) { tab.key_down("right") }
   wait(1s)
-  expect touches(tab) == "0 touches" and shows_ball(tab, pudding_lane([]))
+  expect touches(tab) == "0 touches" and picture.shows_ball(pudding_lane([]))
 }
 
 test "the child chases a hard kick for two seconds, and gives up" {
   set_time_limit(120s)
   tab = open_wide()
+  picture = Picture.in_play(tab)
   tab.click("Kick off")
   hold(tab, "space", 1200ms)
   wait(100ms)
@@ -141,7 +139,7 @@ test "the child chases a hard kick for two seconds, and gives up" {
   expect given_up.player.velocity.is_zero() and given_up.player.position.x > 1200 * cm
   for time in [2500ms, 300ms] {
     wait(time)
-    expect touches(tab) == "1 touch" and shows_player(tab, given_up)
+    expect touches(tab) == "1 touch" and picture.shows_player(given_up)
   }
 }
 
@@ -149,6 +147,7 @@ test "of a stop and a kick, the later one wins, though the other is still held" 
   set_time_limit(120s)
   stopped = pudding_lane([(30, jog), (30, :stop)])
   tab = open_wide()
+  picture = Picture.in_play(tab)
   hold(tab, "right", 500ms)
   tab.key_down("space")
   expect tab.attribute(css(".kick"), "aria-pressed") == "true"
@@ -158,7 +157,7 @@ test "of a stop and a kick, the later one wins, though the other is still held" 
   wait(500ms)
   tab.key_up("space")
   wait(500ms)
-  expect touches(tab) == "3 touches" and shows_ball(tab, stopped)
+  expect touches(tab) == "3 touches" and picture.shows_ball(stopped)
   expect sign(tab) == "Handcart in 1.9 s"
 
   // The softest of kicks would be caught within a second, if X still counted.
@@ -169,19 +168,20 @@ test "of a stop and a kick, the later one wins, though the other is still held" 
   wait(300ms)
   tab.key_repeat("x")
   wait(1400ms)
-  expect touches(tab) == "4 touches" and not shows_ball(tab, stopped)
+  expect touches(tab) == "4 touches" and not picture.shows_ball(stopped)
 }
 
 test "X drops a kick that's waiting for a foot, and a kick drops a tap of X" {
   set_time_limit(120s)
   (first, last) = each(("space", "x"), ("x", "space"))
   tab = open_wide()
+  picture = Picture.in_play(tab)
   hold(tab, "right", 1s)
   tab.press(first)
   tab.press(last)
   wait(1s)
   expect touches(tab) == "4 touches"
-  expect shows_ball(tab, pudding_lane([(60, jog), (60, :stop)])) == (last == "x")
+  expect picture.shows_ball(pudding_lane([(60, jog), (60, :stop)])) == (last == "x")
 }
 
 // The places up the middle of the street, in centimeters, where the ball's white shows.
@@ -189,7 +189,7 @@ fn ball_places(tab: BrowserTab) -> List<F64> {
   picture = Picture.in_play(tab)
   List
     .filled_by(50, i => 300.0 + 10.0 * F64(i))
-    .filter(x => picture.shows("#ffffff", Vector(x, 500.0)))
+    .filter(x => picture.shows(colors.ball, Vector(x, 500.0)))
 }
 
 test "the right button stops a ball that the mouse is dribbling" {
@@ -213,11 +213,12 @@ test "the right button stops a ball that the mouse is dribbling" {
 test "a click of the right button leaves the keys steering" {
   set_time_limit(120s)
   tab = open_wide()
+  picture = Picture.in_play(tab)
   tab.key_down("right")
   wait(1s)
   tab.right_click(canvas())
   wait(1s)
-  expect shows_ball(tab, pudding_lane([(60, jog), (15, :stop), (45, jog)]))
+  expect picture.shows_ball(pudding_lane([(60, jog), (15, :stop), (45, jog)]))
 }
 
 fn is_stopping(tab: BrowserTab) -> Bool { tab.attribute(css(".stop"), "aria-pressed") == "true" }
@@ -321,14 +322,16 @@ test "a tap during a pause waits for the cart to go" {
   set_time_limit(120s)
   kicked = [(162, stand)] + hardest_kick
   tab = open_wide()
+  picture = Picture.in_play(tab)
   tab.click("Kick off")
   wait(2700ms)
   hold(tab, "space", 1200ms)
   wait(500ms)
   tab.press("x")
   wait(2900ms)
-  expect sign(tab) == "Hold on! 0.1 s" and shows_player(tab, pudding_lane(kicked + [(24, stand)]))
+  expect sign(tab) == "Hold on! 0.1 s"
+    and picture.shows_player(pudding_lane(kicked + [(24, stand)]))
   wait(600ms)
   chasing = pudding_lane(kicked + [(24, stand), (210, Intent.stop)])
-  expect chasing.player.position.x > 400 * cm and shows_player(tab, chasing)
+  expect chasing.player.position.x > 400 * cm and picture.shows_player(chasing)
 }

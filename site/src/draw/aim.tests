@@ -1,12 +1,15 @@
 import test_tabs { wait }
-import ../helpers/steps { Picture, choose_street, open_wide, sign, touches }
+import ../helpers/colors
+import ../helpers/picture { Picture }
+import ../helpers/steps { choose_street, open_wide, sign, touches }
 
 with test_tabs
 
 // The first and last places in yellow, looking up the street along this line.
 fn yellow_along(picture: Picture, y: F64) -> (F64, F64)? {
-  places =
-    List.filled_by(560, i => 200.0 + 5.0 * F64(i)).filter(x => picture.shows(gold, Vector(x, y)))
+  places = List
+    .filled_by(560, i => 200.0 + 5.0 * F64(i))
+    .filter(x => picture.shows(colors.gold, Vector(x, y)))
   (try places.first(), try places.last())
 }
 
@@ -14,7 +17,7 @@ fn yellow_along(picture: Picture, y: F64) -> (F64, F64)? {
 fn ball_along(picture: Picture, y: F64, near: F64) -> F64 {
   places = List
     .filled_by(80, i => near - 80.0 + 2.0 * F64(i))
-    .filter(x => picture.shows("#ffffff", Vector(x, y)))
+    .filter(x => picture.shows(colors.ball, Vector(x, y)))
   expect not places.is_empty()
   (places[0] + places[places.size - 1]) / 2.0
 }
@@ -57,5 +60,5 @@ test "there's no yellow for a kick that would stop before the cart" {
   expect yellow_along(picture, 500.0) is none
   expect List
     .filled_by(20, i => 400.0 + 3.0 * F64(i))
-    .any(x => picture.shows("#e45140", Vector(x, 500.0)))
+    .any(x => picture.shows(colors.aiming_line, Vector(x, 500.0)))
 }

@@ -1,13 +1,15 @@
-import test_tabs { wait }
-import ../helpers/steps { Picture, choose_street, open_wide }
+import test_tabs { TestColor, wait }
+import ../helpers/colors
+import ../helpers/picture { Picture }
+import ../helpers/steps { choose_street, open_wide }
 import ../rules/game { Game }
 import ../rules/ground { Surface }
 import ../vector { in_cm }
 
-table edge_color(surface: Surface) -> Str {
-  :curb                     => "#efe6d4"
-  :step                     => "#c98a62"
-  :door or :wall or :marker => "#ffcb47"
+table edge_color(surface: Surface) -> TestColor {
+  :curb                     => colors.curb_edge
+  :step                     => colors.step_edge
+  :door or :wall or :marker => colors.gold
 }
 
 test "in every street, each thing that the ball bounces off is drawn where it is" with test_tabs {

@@ -1,6 +1,8 @@
 // These read the canvas in the middle of play, and compare it with the same game played natively.
 import test_tabs { TestColor, wait }
-import ../helpers/steps { Picture, canvas, choose_street, open_on_phone, open_wide, sign }
+import ../helpers/colors
+import ../helpers/picture { Picture }
+import ../helpers/steps { canvas, choose_street, open_on_phone, open_wide, sign }
 import ../rules/defender { visible_path }
 import ../rules/fixtures { record_demo }
 import ../rules/foresight { whole_roll }
@@ -12,10 +14,6 @@ with test_tabs
 // Its lane is 20 m up the street, and its first cart is due from tick 170 until 360.
 const market_row = streets[1]
 const curbstone_way = streets[2]
-
-const cart_wood = "#c08a4e"
-const player_shirt = "#e2402f"
-const defender_shirt = "#2f6fc4"
 
 fn start(street: Str, button: Str) -> Picture {
   tab = open_wide()
@@ -35,7 +33,7 @@ test "the cart is drawn crossing the street for just as long as everyone has to 
     // This looks along one side of the cart, which is 170 cm long.
     side = List
       .filled_by(100, row => 5.0 + 10.0 * F64(row))
-      .filter(y => picture.shows(cart_wood, Vector(2050.0, y)))
+      .filter(y => picture.shows(colors.cart_wood, Vector(2050.0, y)))
     expect side.is_empty() == not sign(picture.tab).starts_with("Hold on!")
     expect side.is_empty() == not (170 <= tick < 360)
 
@@ -50,14 +48,13 @@ test "the cart is drawn crossing the street for just as long as everyone has to 
   }
 }
 
-// Children differ in height, so this looks at several heights.
-fn shows_shirt(picture: Picture, color: Str, feet: Point) -> Bool {
-  [52.0, 58.0, 64.0, 70.0].any(height => picture.shows(color, in_cm(feet) - Vector(0.0, height)))
-}
-
+// The defenders differ in height, so this looks at several heights for their shirts.
 fn are_drawn_in_place(picture: Picture, game: Game) -> Bool {
-  shows_shirt(picture, player_shirt, game.player.position)
-    and game.defenders.all(defender => shows_shirt(picture, defender_shirt, defender.position))
+  picture.shows_player(game) and game.defenders.all(defender => {
+    [52.0, 58.0, 64.0, 70.0].any(height => {
+      picture.shows(colors.defender_shirt, in_cm(defender.position) - Vector(0.0, height))
+    })
+  })
 }
 
 // The colors all over a child, from the feet to the hair.
@@ -111,7 +108,7 @@ fn is_hidden(game: Game, place: Vector) -> Bool {
 }
 
 fn count_chalk(picture: Picture, places: [Vector]) -> Int {
-  places.count(place => picture.shows(chalk, place))
+  places.count(place => picture.shows(colors.chalk, place))
 }
 
 // In Curbstone Way the ball hits the curb at tick 130. In Market Row, tick 222 is in the pause.
@@ -124,7 +121,7 @@ test "the dotted line is the visible path, and the points that are chased are ri
   (game, _) = record_demo(street, ticks: tick)
   picture = start(street.name, "Show me how")
   pass_ticks(tick)
-  expect picture.shows("#ffffff", in_cm(game.ball.position))
+  expect picture.shows_ball(game)
 
   // Each 25 cm of the path has a dot and a gap.
   path = visible_path(game.ball, game.blocks)
@@ -134,7 +131,7 @@ test "the dotted line is the visible path, and the points that are chased are ri
     .filter(places => places.size == 25 and not places.any(place => is_hidden(game, place)))
   expect stretches.size >= 15
   for places in stretches { expect 0 < count_chalk(picture, places) < 15 }
-  expect picture.shows(chalk, in_cm(path[path.size - 1]))
+  expect picture.shows(colors.chalk, in_cm(path[path.size - 1]))
 
   // A target stays where it was through a pause, though the ball rolls past it.
   if game.is_paused() { return }
@@ -143,7 +140,9 @@ test "the dotted line is the visible path, and the points that are chased are ri
     .map(defender => in_cm(defender.target))
     .filter(target => not is_hidden(game, target))
   expect not targets.is_empty()
-  for target in targets { expect picture.shows(chase_blue, target + Vector(0.0, 12.0)) }
+  for target in targets {
+    expect picture.shows(colors.chased_point, target + Vector(0.0, 12.0))
+  }
 }
 
 test "the dotted line doesn't give away where the ball goes after a rebound" {
@@ -164,8 +163,7 @@ test "on a phone the player's child is still in sight after a long kick" {
   tab.tap("Show me how")
   pass_ticks(384)
   height = tab.bounding_box(canvas()).height
-  shirt = TestColor { r: 226, g: 64, b: 47, a: 255 }
   expect List.filled_by(80, row => height - 1.0 - 2.0 * F64(row)).any(y => {
-    [200.0, 205.0, 210.0].any(x => tab.color_at(canvas(), x, y) == shirt)
+    [200.0, 205.0, 210.0].any(x => tab.color_at(canvas(), x, y) == colors.player)
   })
 }

@@ -3,9 +3,7 @@ import test_tabs { css, wait }
 import ./helpers/steps {
   choose_street, heading, last_moment, open_game, story_lines, verdict, watch_demo,
 }
-import ./rules/fixtures { record, record_demo }
-import ./rules/player { jog_speed }
-import ./rules/point { Point }
+import ./rules/fixtures { jog, record, record_demo }
 import ./rules/streets { streets }
 import ./story { describe_tackle, story }
 
@@ -26,7 +24,7 @@ test "each street's demo ends on the same tick in the browser, with the same sto
 test "a straight jog up each street ends the same way in the browser" {
   set_time_limit(120s)
   jogged = each(streets)
-  (ended, native) = record(jogged.layout, [(1500, :run(Point { x: jog_speed }))])
+  (ended, native) = record(jogged.layout, [(1500, jog)])
   tab = open_game()
   choose_street(tab, jogged.name)
   tab.key_down("right")

@@ -1,6 +1,5 @@
-import ./rules/fixtures { empty_street, hard_kick, record, record_demo }
+import ./rules/fixtures { empty_street, hard_kick, record, record_demo, stand }
 import ./rules/game { Layout }
-import ./rules/point { Point }
 import ./rules/streets { streets }
 import ./rules/traffic { Timetable }
 import ./vector { in_cm }
@@ -57,7 +56,7 @@ test "the child and the ball are both in sight, however far apart" (
 test "the view keeps up with every demo, and with the hardest kick into a pause" {
   early_cart = Layout { ..empty_street, timetable: Timetable { first: 14, gap: 900 } }
   recordings = streets.map(street => record_demo(street).1)
-    + [record(early_cart, [(13, hard_kick), (400, :run(Point {}))]).1]
+    + [record(early_cart, [(13, hard_kick), (400, stand)]).1]
   for screen in screens[..] + [Vector(700.0, 700.0)] {
     for recording in recordings {
       var camera = Camera.overview(screen, 150.0)

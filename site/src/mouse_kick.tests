@@ -4,7 +4,7 @@ import random
 import test_tabs { BrowserTab, wait }
 import ./helpers/picture { Picture, player_shirt_place }
 import ./helpers/steps { canvas, hold, open_sized, touches }
-import ./rules/fixtures { record }
+import ./rules/fixtures { jog, record, stand }
 import ./rules/foresight { next_strike }
 import ./rules/game { Game }
 import ./rules/player { Intent, jog_speed }
@@ -13,9 +13,6 @@ import ./rules/streets { streets }
 import ./vector { Vector, in_cm }
 
 with test_tabs
-
-const jog = Intent.run(Point { x: jog_speed })
-const stand = Intent.run(Point {})
 
 // Until the play nears the middle, the view is still, and begins 70 cm before the street does.
 fn picture_near_kickoff(tab: BrowserTab) -> Picture {

@@ -3,7 +3,7 @@ import ./helpers/colors
 import ./helpers/picture { Picture }
 import ./helpers/steps { canvas, hold, open_game, open_wide, touches }
 import ./rules/ball { Ball }
-import ./rules/fixtures { record }
+import ./rules/fixtures { record, stand }
 import ./rules/foresight { whole_roll }
 import ./rules/point { Point }
 import ./rules/streets { streets }
@@ -19,7 +19,7 @@ test "each arrow and letter jogs its own way, until it's let go" {
     (["left", "a"], Point { x: -jog_speed }), (["right", "d"], Point { x: jog_speed }),
     (["up", "w"], Point { y: -jog_speed }), (["down", "s"], Point { y: jog_speed }),
   ] {
-    (native, _) = record(streets[0].layout, [(36, :run(velocity)), (84, :run(Point {}))])
+    (native, _) = record(streets[0].layout, [(36, :run(velocity)), (84, stand)])
     for key in keys {
       hold(tab, key, 600ms)
       wait(1400ms)

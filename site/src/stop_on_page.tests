@@ -7,19 +7,15 @@ import ./helpers/steps {
   open_wide, play_on_from, sign, slider, start_demo, story_lines, touches, verdict,
 }
 import ./rules/ball { top_ball_speed }
-import ./rules/fixtures { record }
+import ./rules/fixtures { jog, record, sprint, stand }
 import ./rules/game { Game }
-import ./rules/player { Intent, jog_speed, sprint_speed }
+import ./rules/player { Intent }
 import ./rules/point { Point }
 import ./rules/streets { streets }
 import ./rules/units { cm }
 import ./vector { Vector }
 
 with test_tabs
-
-const jog = Intent.run(Point { x: jog_speed })
-const sprint = Intent.run(Point { x: sprint_speed })
-const stand = Intent.run(Point {})
 
 // Aiming for 1.2 s takes 22 ticks of play, and the ball is struck within the next tenth of a
 // second.

@@ -4,14 +4,31 @@ import ./defender { Defender }
 import ./demo { Demo }
 import ./game { Game, Layout }
 import ./goal { Goal }
-import ./player { Intent }
+import ./player { Intent, jog_speed, sprint_speed }
 import ./point { Point }
 import ./recording { Recording }
 import ./streets { Street }
 import ./traffic { Timetable }
 import ./units { cm }
 
+pub const stand = Intent.run(Point {})
+pub const jog = Intent.run(Point { x: jog_speed })
+pub const sprint = Intent.run(Point { x: sprint_speed })
 pub const hard_kick = Intent.kick(Point { x: top_ball_speed })
+
+// An intent that's small enough to be generated.
+pub type Urge = stand | run(x: i8, y: i8) | line_up | kick(x: i8, y: i8) | stop
+
+// A run reaches a sprint at the `run_scale` of 70, and asks for too much at a greater one.
+pub fn Urge.intent(self, run_scale: Int) -> Intent {
+  match self {
+    :stand => stand
+    :run(x, y) => :run(Point { x, y }.scaled(run_scale, 1))
+    :line_up => :line_up
+    :kick(x, y) => :kick(Point { x, y }.scaled(150, 1))
+    :stop => :stop
+  }
+}
 
 pub const empty_street = Layout {
   blocks: [],

@@ -1,12 +1,11 @@
-import ./fixtures { empty_street, hard_kick, record }
+import ./fixtures { empty_street, hard_kick, jog, record, stand }
 import ./game { Layout }
-import ./player { Intent, jog_speed }
 import ./streets { streets }
 import ./traffic { Timetable }
 
 test "a kick follows the line that was shown, even across a pause" (dribble: u8, across: i8) {
   layout = Layout { ..empty_street, timetable: Timetable { first: 200, gap: 900 } }
-  var game = record(layout, [(dribble, :run(Point { x: jog_speed }))]).0
+  var game = record(layout, [(dribble, jog)]).0
   position = next_strike(game)?.position else return
   velocity = Point { x: 9000, y: 100 * Int(across) }
   shown = whole_roll(Ball { position, velocity }, game.blocks)
@@ -36,7 +35,6 @@ fn foreseen(game: Game, velocity: Point) -> List<Point> {
 fn observed(take game: Game, velocity: Point) -> List<Point> {
   var places = List<Point>()
   while game.outcome is none and not game.advance(:kick(velocity)).is_touch {}
-  stand = Intent.run(Point {})
   while game.outcome is none and not game.is_paused() { _ = game.advance(stand) }
   while game.outcome is none and game.is_paused() and not game.ball.velocity.is_zero() {
     if places.is_empty() { places.push(game.ball.position) }
@@ -57,7 +55,7 @@ test "the stretch that's foreseen is just where the ball rolls in the next pause
 ) {
   timetable = Timetable { first, gap: u16(gap) + 1 }
   layout = Layout { ..streets[4].layout, timetable, defenders: [] }
-  (game, _) = record(layout, [(4 * Int(dribble), :run(Point { x: jog_speed }))])
+  (game, _) = record(layout, [(4 * Int(dribble), jog)])
   velocity = Point { x: 110 * Int(x), y: 110 * Int(y) }
   if next_strike(game) is none {
     expect foreseen(game, velocity) == []

@@ -1,5 +1,5 @@
 import ./ball { top_ball_speed }
-import ./fixtures { empty_street, guarded_street, hard_kick }
+import ./fixtures { empty_street, guarded_street, hard_kick, jog }
 import ./player { jog_speed, sprint_speed }
 import ./units { cm }
 
@@ -20,7 +20,7 @@ test "dribbling up an empty street scores once" {
 
 test "a ball that crosses outside the markers is wide" {
   var game = Game(Layout { ..empty_street, goal: Goal { left: 100 * cm, right: 300 * cm } })
-  expect play(edit game, :run(Point { x: jog_speed }), 1000) == [:wide]
+  expect play(edit game, jog, 1000) == [:wide]
 }
 
 // The ball runs along 5 m, so it covers 484 cm to 516. The left marker is the 44 cm before `left`.
@@ -80,7 +80,7 @@ fn stop_ball(edit game: Game) -> Int {
 
 test "at any moment of a jog, a stop takes under half a second and 1.3 m" {
   var game = Game(empty_street)
-  _ = play(edit game, :run(Point { x: jog_speed }), each(20..200))
+  _ = play(edit game, jog, each(20..200))
   from = game.ball.position
   expect stop_ball(edit game) <= 30 and game.ball.position.is_within(130 * cm, from)
 }
@@ -100,7 +100,7 @@ test "a dribble goes on within a second and a half of a stop, however long the c
 
 test "a defender takes a stopped ball, though the child is standing over it" {
   var game = Game(guarded_street(9000))
-  _ = play(edit game, :run(Point { x: jog_speed }), 60)
+  _ = play(edit game, jog, 60)
   _ = stop_ball(edit game)
   stopped = game.ball
   expect play(edit game, :stop, 600) == [:tackled(:dot)] and game.ball == stopped

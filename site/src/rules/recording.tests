@@ -1,10 +1,7 @@
-import ./fixtures { empty_street, guarded_street, hard_kick, record, record_demo }
+import ./fixtures { Urge, empty_street, guarded_street, hard_kick, jog, record, record_demo, stand }
 import ./game { Layout }
-import ./player { jog_speed }
 import ./streets { streets }
 import ./traffic { Timetable }
-
-const stand = Intent.run(Point {})
 
 test "a pause is one mark, with how far the ball rolled and whom it passed" {
   (_, recording) = record(guarded_street(20), [(13, hard_kick), (209, stand)])
@@ -29,7 +26,6 @@ test "bounces are marked in order, where the ball was" {
 }
 
 test "a stop is one touch, marked where the ball stays, and a ball at rest adds none" {
-  jog = Intent.run(Point { x: jog_speed })
   (game, recording) = record(empty_street, [(60, jog), (300, :stop)])
   expect recording.marks.map(mark => mark.tick) == [13, 28, 43, 74]
   expect recording.marks[3].what == :touch(4) and recording.ball_at(74) == game.ball.position
@@ -43,21 +39,10 @@ test "nothing is recorded after the game has ended" {
   expect recording.last_tick() == game.tick and recording.pauses().is_empty()
 }
 
-type Choice = run | kick | stop
-
 // The intent for each tick: first a kick into the wall, and then whatever was generated.
-fn intents_of(moves: [(u8, i8, i8, Choice)]) -> List<Intent> {
+fn intents_of(moves: [(u8, Urge)]) -> List<Intent> {
   List.filled(40, Intent.kick(Point { x: 3000, y: -19_000 }))
-    + moves.flat_map(((ticks, x, y, choice)) => {
-      velocity = Point { x: 150 * Int(x), y: 150 * Int(y) }
-      intent = match choice {
-        :run => Intent.run(velocity)
-        :kick => Intent.kick(velocity)
-        :stop => Intent.stop
-      }
-
-      List.filled(ticks / 4, intent)
-    })
+    + moves.flat_map(((ticks, urge)) => List.filled(ticks / 4, urge.intent(run_scale: 150)))
 }
 
 fn play_all(edit recording: Recording, edit game: Game, intents: [Intent]) {
@@ -66,7 +51,7 @@ fn play_all(edit recording: Recording, edit game: Game, intents: [Intent]) {
 
 // The model never rewinds. It plays the kept moves and the new ones from the kickoff.
 test "practice is just what playing the same moves from the kickoff would have been" (
-  rounds: List<(u8, List<(u8, i8, i8, Choice)>)>,
+  rounds: List<(u8, List<(u8, Urge)>)>,
 ) {
   set_time_limit(120s)
   layout = Layout { ..streets[1].layout, timetable: Timetable { first: 20, gap: 90 } }

@@ -1,5 +1,5 @@
 import ./ball { Ball, top_ball_speed }
-import ./fixtures { record }
+import ./fixtures { record, stand }
 import ./game { Game }
 import ./player { jog_speed, sprint_speed }
 
@@ -21,7 +21,7 @@ test "running straight scores in the first street, and in no other" {
 }
 
 test "a child who stands still loses the ball in the end" {
-  (game, _) = record(each(streets).layout, [(3000, :run(Point {}))])
+  (game, _) = record(each(streets).layout, [(3000, stand)])
   expect game.outcome is some(:tackled(_))
 }
 

@@ -1,5 +1,5 @@
 #!/usr/bin/env node
-// A page test's keyboard is QWERTY. Here a key is its place, and the letter that it types.
+// A page test's keyboard is QWERTY, with one Shift. Here a key is its place, and what it types.
 import assert from "node:assert/strict";
 import { click, findBall, holdFrames, passTime, send, textOf, withPage } from "./chromium.mjs";
 
@@ -89,4 +89,19 @@ await withPage(async () => {
   assert.equal(await textOf("[aria-pressed=true]"), "Stop");
   await up("KeyX", "q");
   assert.equal(await textOf("[aria-pressed=true]"), undefined);
+});
+
+// With both Shift keys down, the sprint lasts until both are let go.
+await withPage(async () => {
+  await holdFrames();
+  for (const lifted of ["ShiftLeft", "ShiftRight"]) {
+    await waitToKickOff();
+    await down("ShiftLeft", "Shift");
+    await down("ShiftRight", "Shift");
+    await down("ArrowRight", "ArrowRight");
+    await passTime(500);
+    await up(lifted, "Shift");
+    await passTime(10_000);
+    assert.equal(await textOf("h2"), "Goal, in 6 touches!");
+  }
 });

@@ -56,6 +56,35 @@ test "a break stops the clock, and R starts over" {
   expect heading(tab) == "Pudding Lane"
 }
 
+test "Escape only ever begins a break, and it takes a fresh press of a direction to end one" {
+  tab = open_game()
+  tab.press("escape")
+  expect heading(tab) == "Pudding Lane"
+  tab.key_down("right")
+  wait(1s)
+  tab.press("escape")
+  tab.press("escape")
+  for _ in 0..3 {
+    expect heading(tab) == "Taking a break"
+    tab.key_repeat("right")
+    wait(100ms)
+  }
+
+  tab.key_up("right")
+  expect heading(tab) == "Taking a break"
+  tab.key_down("right")
+  expect sign(tab) == "Handcart in 2.4 s" and touches(tab) == "3 touches"
+}
+
+test "a key that's pressed with Ctrl, Alt or Meta is left to the browser" {
+  tab = open_game()
+  tab.key_down("right")
+  wait(1s)
+  tab.press(each("ctrl+x", "alt+x", "meta+x", "alt+r"))
+  wait(2s)
+  expect sign(tab) == "Handcart in 0.4 s" and touches(tab) == "6 touches"
+}
+
 test "Escape takes a break in the middle of a sprint" {
   tab = open_game()
   start_sprint(tab)

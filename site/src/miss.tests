@@ -2,8 +2,8 @@ import test_tabs { BrowserTab, css, wait }
 import ./helpers/colors
 import ./helpers/picture { Picture }
 import ./helpers/steps {
-  canvas, heading, hold_replay_at, last_moment, lead_wide, open_game, open_wide, sign, slider,
-  stand_still_in, story_lines,
+  canvas, heading, hold, hold_replay_at, last_moment, lead_wide, open_game, open_wide, sign, slider,
+  stand_still_in, story_lines, verdict,
 }
 import ./rules/point { Point }
 
@@ -43,6 +43,17 @@ test "a tackle after a cart says so, and its diagram has that pause" {
   expect stand_still_in(tab, "Knocker Street") == "Mabel got there 0.5 s after the cart left"
   tab.click("See what happened")
   expect story_lines(tab) == ["pause: 0.0 m"]
+}
+
+test "a wide ball is told where the goal is, in place of the street's tip" {
+  set_time_limit(120s)
+  tab = open_game()
+  tab.key_down("right")
+  wait(7s)
+  hold(tab, "down", 1200ms)
+  expect verdict(tab) == "Wide!"
+  expect tab.texts(css(".panel p"))
+    == ["The whole ball has to cross between the two yellow crates."]
 }
 
 test "a wide ball has a diagram too" {

@@ -3,6 +3,7 @@ import ./helpers/steps {
   choose_street, heading, open_game, slider, sprint_to_goal, start_demo, start_sprint, story_lines,
   touches, verdict, watch_demo,
 }
+import ./rules/streets { streets }
 
 with test_tabs
 
@@ -22,6 +23,18 @@ test "a goal counts once, however often it's replayed, and is still there after 
   expect tab.is_visible("1 goal") and heading(tab) == "Market Row"
   tab.click("Pudding Lane, 2 stars")
   expect tab.count(css(".won")) == 2
+}
+
+test "the page opens at the first street without a goal, or else at the very first" {
+  (beaten, opening) = each<(List<Text>, Text)>(
+    (["Pudding Lane", "Market Row", "Knocker Street"], "Curbstone Way"),
+    (streets.map(street => street.name), "Pudding Lane"),
+  )
+  stars = beaten.map(name => `"` + name + `": ["goal"]`).join(", ")
+  tab = open_game()
+  tab.store(:local, "tally", `{"goals": ` + "{beaten.size}" + `, "stars": {` + stars + "}}")
+  tab.reload()
+  expect heading(tab) == opening and tab.texts(css(".goals")) == ["{beaten.size} goals"]
 }
 
 // The sprint wins the star for few touches, and the jog wins the dare.

@@ -1,7 +1,7 @@
 import test_tabs { BrowserTab, css, wait }
 import ./helpers/colors
 import ./helpers/picture { Picture }
-import ./helpers/steps { canvas, hold, open_game, open_wide, touches }
+import ./helpers/steps { canvas, hold, open_game, open_on_phone, open_wide, sign, touches, verdict }
 import ./rules/ball { Ball }
 import ./rules/fixtures { record, stand }
 import ./rules/foresight { whole_roll }
@@ -25,6 +25,60 @@ test "each arrow and letter jogs its own way, until it's let go" {
       wait(1400ms)
       expect picture.shows_ball(native) and picture.shows_player(native)
       tab.press("r")
+    }
+  }
+}
+
+test "opposite keys kick off, and cancel out until one is let go" {
+  tab = open_game()
+  tab.key_down("right")
+  tab.key_down("left")
+  wait(1s)
+  expect sign(tab) == "Handcart in 2.4 s" and touches(tab) == "0 touches"
+  tab.key_up("left")
+  wait(1s)
+  expect touches(tab) == "3 touches"
+}
+
+fn slide_up(tab: BrowserTab, pixels: F64) {
+  tab.finger_down(canvas(), 120.0, 300.0)
+  tab.finger_move(canvas(), 120.0, 300.0 - pixels)
+}
+
+test "a finger that has hardly slid doesn't steer" {
+  tab = open_on_phone(390, 800)
+  slide_up(tab, 5.0)
+  wait(1s)
+  expect sign(tab) == "Handcart in 2.4 s" and touches(tab) == "0 touches"
+}
+
+test "a finger jogs at 43 pixels, and sprints at 70 or more" {
+  set_time_limit(120s)
+  (pixels, count) = each((43.0, 15), (70.0, 6), (200.0, 6))
+  tab = open_on_phone(390, 800)
+  slide_up(tab, pixels)
+  expect verdict(tab) == "Goal, in {count} touches!"
+}
+
+// X keeps the child and the view still, so only the finger's chalk makes a pixel lighter.
+test "while a finger is down, it has a ring around where it landed and a disc under its tip" {
+  set_time_limit(120s)
+  tab = open_on_phone(390, 800)
+  tab.tap("Kick off")
+  tab.key_down("x")
+  wait(2500ms)
+  (landing, tip) = (Vector(120.0, 300.0), Vector(120.0, 100.0))
+  ways = [Vector(1.0, 0.0), Vector(0.0, 1.0), Vector(-1.0, 0.0), Vector(0.0, -1.0)]
+  chalked = ways.flat_map(way => [landing + way * 70.0, tip + way * 15.0])
+  bare = ways.flat_map(way => [landing + way * 66.0, landing + way * 74.0, tip + way * 25.0])
+  before = (chalked + bare).map(pixel => (pixel, tab.color_at(canvas(), pixel.x, pixel.y)))
+  slide_up(tab, 200.0)
+  for is_down in [true, false] {
+    if not is_down { tab.finger_up() }
+    wait(100ms)
+    for (pixel, color) in before {
+      is_lighter = tab.color_at(canvas(), pixel.x, pixel.y).b > color.b + 20
+      expect is_lighter == (is_down and chalked.has(pixel))
     }
   }
 }

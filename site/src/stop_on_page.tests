@@ -288,6 +288,18 @@ test "a break drops a stop, and X does nothing on a break or before the kickoff"
   expect touches(tab) == "3 touches"
 }
 
+test "a kick that's been let go outlasts a break, and a tap of X doesn't" {
+  (key, count) = each(("space", "4 touches"), ("x", "3 touches"))
+  tab = open_game()
+  hold(tab, "right", 1s)
+  tab.press(key)
+  expect touches(tab) == "3 touches"
+  tab.press("escape")
+  tab.click("Carry on")
+  wait(1s)
+  expect touches(tab) == count
+}
+
 test "a stop that's still held doesn't outlast its attempt" {
   set_time_limit(120s)
   tab = open_game()

@@ -36,7 +36,7 @@ view StopButton() {
   <button
     class="stop for-touch"
     class.in-use={steering.is_using_finger}
-    aria-pressed={session.next_stop.intent() is not none}
+    aria-pressed={session.next_touch is :stop(_, _)}
     on.pointerdown={session.hold_stop(:screen_button(event.id))}
   >
     "Stop"
@@ -47,10 +47,10 @@ view KickButton() {
   <button
     class="kick for-touch"
     class.in-use={steering.is_using_finger}
-    aria-pressed={session.next_kick is :held(_)}
+    aria-pressed={session.next_touch is :held_kick(_)}
     on.pointerdown={session.hold_kick(stage.camera)}
     on.pointerup={session.release_kick(stage.camera)}
-    on.pointercancel={session.cancel_windup()}
+    on.pointercancel={session.cancel_press()}
     on.contextmenu={event.prevent_default()}
   >
     "Kick"

@@ -1,6 +1,6 @@
 // The attempt that's on the screen, and how it follows the clock.
 import ./camera { Camera }
-import ./kick { Kick, Windup }
+import ./next_touch { NextTouch, StopControl }
 import ./progress
 import ./replay
 import ./rules/demo { Demo }
@@ -11,8 +11,8 @@ import ./rules/recording { Recording }
 import ./rules/streets { streets }
 import ./rules/units { meter, ticks_per_second }
 import ./steering
-import ./stop { Stop, StopControl }
 import ./vector { Vector, in_cm }
+import ./windup { Windup }
 
 // Time passes at this rate while the child stands over the ball and aims.
 const aiming_pace = 0.3
@@ -28,10 +28,7 @@ pub var street_index = 0
 pub var phase = Phase.ready
 pub var game = Game(streets[0].layout)
 pub var recording = Recording(Game(streets[0].layout))
-
-// Pressing either of these drops the other.
-pub var next_kick = Kick.idle
-pub var next_stop = Stop {}
+pub var next_touch = NextTouch.dribble
 
 // While there's a demo, it plays in place of the person, and its goal isn't theirs.
 var running_demo: Demo? = none
@@ -75,8 +72,7 @@ fn practice_from(tick: Int) {
 }
 
 fn wait_for_player(waiting: Phase) {
-  @next_kick = :idle
-  @next_stop = Stop {}
+  @next_touch.interrupt(:attempt_over)
   @running_demo = none
   @ticks_due = 0.0
   @phase = waiting
@@ -110,46 +106,39 @@ pub fn study_miss() {
 
 pub fn take_break() {
   if @phase == :playing { @phase = :on_break }
-  cancel_windup()
-  @next_stop = Stop {}
+  @next_touch.interrupt(:break_taken)
 }
 
 pub fn hold_kick(camera: Camera) {
-  if @phase != :playing or @is_demo or @next_kick is :held(_) { return }
-  @next_stop = Stop {}
+  if @phase != :playing or @is_demo { return }
   direction = heading(camera)
-  @next_kick =
-    :held(Windup { angle: if direction.length() == 0.0 { 0.0 } else { direction.angle() } })
+  @next_touch.hold_kick(if direction.length() == 0.0 { 0.0 } else { direction.angle() })
 }
 
 // If Space or the button is already holding a kick, the mouse takes that one over.
 pub fn hold_kick_with_mouse(camera: Camera) {
   hold_kick(camera)
-  :held(windup) = @next_kick else return
-  @next_kick = :held(Windup { ..windup, is_held_by_mouse: true })
+  :held_kick(windup) = @next_touch else return
+  @next_touch = :held_kick(Windup { ..windup, is_held_by_mouse: true })
   steering.prefer_held_keys()
 }
 
 pub fn release_kick(camera: Camera) {
-  if @next_kick is :held(windup) and windup.is_held_by_mouse {
+  if @next_touch is :held_kick(windup) and windup.is_held_by_mouse {
     aim(0.0, camera)  // There may have been no frame since the mouse was pressed, or last moved.
     steering.prefer_held_keys()
   }
 
-  @next_kick = @next_kick.let_go()
+  @next_touch.release_kick()
 }
 
-pub fn cancel_windup() {
-  if @next_kick is :held(_) { @next_kick = :idle }
-}
+pub fn cancel_press() { @next_touch.interrupt(:canceled_press) }
 
 pub fn hold_stop(control: StopControl) {
-  if @phase != :playing or @is_demo { return }
-  @next_kick = :idle
-  @next_stop.press(control, @game.ball)
+  if @phase == :playing and not @is_demo { @next_touch.hold_stop(control, @game.ball) }
 }
 
-pub fn release_stop(control: StopControl) { @next_stop.let_go(control) }
+pub fn release_stop(control: StopControl) { @next_touch.release_stop(control) }
 
 pub fn pass_time(seconds: F64, camera: Camera) {
   if @has_just_ended { @seconds_over += seconds }
@@ -166,7 +155,7 @@ pub fn pass_time(seconds: F64, camera: Camera) {
 }
 
 fn aim(seconds: F64, camera: Camera) {
-  :held(before) = @next_kick else return
+  :held_kick(before) = @next_touch else return
   var windup = Windup { ..before, seconds: before.seconds + seconds }
   struck_at = next_strike(@game)?.position else @game.ball.position
   if windup.is_held_by_mouse or steering.is_mouse_steering {
@@ -175,38 +164,37 @@ fn aim(seconds: F64, camera: Camera) {
     windup.turn_toward(heading(camera), seconds)
   }
 
-  @next_kick = :held(windup)
+  @next_touch = :held_kick(windup)
 }
 
 fn pace() -> F64 {
   is_over_ball = @game.player.position.is_within(2 * meter, @game.ball.position)
-  if @next_kick is :held(_) and is_over_ball and not @game.is_paused() { aiming_pace } else { 1.0 }
+  if @next_touch is :held_kick(_) and is_over_ball and not @game.is_paused() {
+    aiming_pace
+  } else {
+    1.0
+  }
 }
 
 fn heading(camera: Camera) -> Vector { steering.heading(camera, in_cm(@game.player.position)) }
 
 fn intent(camera: Camera) -> Intent {
   if @running_demo is some(shown) { return shown.intent(@game) }
-  if @next_stop.intent() is some(stopping) { return stopping }
-  @next_kick.intent() else :run((heading(camera) * F64(sprint_speed)).rounded())
+  @next_touch.intent() else :run((heading(camera) * F64(sprint_speed)).rounded())
 }
 
 fn play_tick(wanted: Intent) {
   was_paused = @game.is_paused()
   events = @recording.play(edit @game, wanted)
-  if not was_paused { @next_kick = @next_kick.after_tick_of_play(events.is_touch) }
+  @next_touch.count_tick(@game.ball, events.is_touch, was_paused)
   if edit @running_demo is some(shown) { shown.count_tick(events.is_touch) }
   if events.outcome is some(outcome) { finish(outcome) }
-
-  // This comes last because, above `finish`, it loses the proof that practice saves nothing.
-  @next_stop.count_tick(@game.ball, was_paused)
 }
 
 fn finish(outcome: Outcome) {
   @phase = :over(outcome)
   @seconds_over = 0.0
-  @next_kick = :idle
-  @next_stop = Stop {}
+  @next_touch.interrupt(:attempt_over)
   if outcome == :goal and not @is_demo and not @recording.is_practice() {
     progress.count_goal(@street, @game, @recording)
   }

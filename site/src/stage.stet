@@ -62,7 +62,7 @@ fn draw_street(pen: Pen, backdrop: Backdrop) {
   backdrop.draw(pen)
   scene.draw_game(pen, session.game, session.recording, session.street.lanes)
   if session.phase == :ready { scene.draw_names(pen, session.game) }
-  if session.next_kick is :held(windup) { draw_aim(pen, session.game, windup) }
+  if session.next_touch is :held_kick(windup) { draw_aim(pen, session.game, windup) }
   if steering.stick is some(stick) { draw_stick(pen, stick) }
 }
 
@@ -155,7 +155,7 @@ pub view Stage() {
     }
     on.pointercancel={
       steering.lift_pointer(event)
-      session.cancel_windup()
+      session.cancel_press()
       if not event.touch { session.release_stop(:right_button) }
     }
     on.mousedown={if buttons_down(event) > 1 { press(event) }}

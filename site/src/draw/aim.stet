@@ -1,9 +1,9 @@
 // The line that a held kick would take.
-import ../kick { Windup }
 import ../rules/ball { Ball }
 import ../rules/foresight { next_strike, roll_in_pause, whole_roll }
 import ../rules/game { Game }
 import ../vector { Vector, in_cm }
+import ../windup { Windup }
 import ./pen { Pen, chalk, gold, ink, scarlet }
 
 pub fn draw_aim(pen: Pen, game: Game, windup: Windup) {

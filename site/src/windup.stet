@@ -1,8 +1,6 @@
-// A weighted touch: held to aim it and choose its weight, and then let go to wait for a foot.
+// A kick that's being held, to aim it and choose its weight.
 import math { pi, tau }
 import ./rules/ball { top_ball_speed }
-import ./rules/foresight { kick_patience }
-import ./rules/player { Intent }
 import ./rules/point { Point }
 import ./vector { Vector }
 
@@ -10,8 +8,6 @@ const seconds_to_full_weight = 1.2
 const radians_per_second = 1.5
 
 pub data Windup { angle: F64, seconds: F64 = 0.0, is_held_by_mouse: Bool = false }
-
-pub type Kick = idle | held(Windup) | released(velocity: Point, ticks_left: Int)
 
 // It swings from 0 to 1 and back, so a weight that was missed comes round again.
 pub fn Windup.weight(self) -> F64 {
@@ -27,21 +23,4 @@ pub fn Windup.turn_toward(edit self, direction: Vector, seconds: F64) {
   if direction.length() == 0.0 { return }
   turn = (direction.angle() - @angle + pi).floor_mod(tau) - pi
   @angle += turn.clamp(-radians_per_second * seconds, radians_per_second * seconds)
-}
-
-pub fn Kick.let_go(self) -> Kick {
-  if self is :held(windup) { :released(windup.velocity(), kick_patience) } else { self }
-}
-
-pub fn Kick.intent(self) -> Intent? {
-  match self {
-    :idle => none
-    :held(_) => :line_up
-    :released(velocity, _) => :kick(velocity)
-  }
-}
-
-pub fn Kick.after_tick_of_play(self, is_touch: Bool) -> Kick {
-  :released(velocity, ticks_left) = self else return self
-  if is_touch or ticks_left <= 1 { :idle } else { :released(velocity, ticks_left - 1) }
 }

@@ -10,11 +10,3 @@ test "the aim turns the short way round, and doesn't overshoot" {
   windup.turn_toward(Vector(0.0, -1.0), 9.0)
   expect windup.angle.is_near(1.5 * pi, 0.001)
 }
-
-test "a kick that's let go lasts until a touch, or for a second of play" {
-  var kick = Kick.held(Windup { angle: 0.0 }).let_go()
-  expect kick.after_tick_of_play(true) == :idle
-  for _ in 0..59 { kick = kick.after_tick_of_play(false) }
-  expect kick.intent() == :kick(Point { x: 6000 })
-  expect kick.after_tick_of_play(false) == :idle
-}

@@ -109,7 +109,7 @@ canvas { display: block; width: 100%; height: 100%; touch-action: none; user-sel
   background: var(--paper);
 }
 
-/* A press that comes too late for the ball reaches none of the result's controls. */
+/* This is one part of the rule in src/late_press.stet. */
 .just-ended .panel * { pointer-events: none }
 
 .prompt { display: flex }

@@ -3,6 +3,7 @@ import icons { Icon }
 import widgets/tooltips
 import ./hud { Hud }
 import ./keys { Job, job_of }
+import ./late_press { LatePressGuard }
 import ./panels { Panel }
 import ./progress
 import ./rules/recording { Recording }
@@ -42,10 +43,8 @@ fn press_direction(event: KeyEvent, job: Job) {
   if not event.repeat and session.phase is :ready | :on_break { session.play() }
 }
 
-// Between attempts Space presses a button, unless it's still down from a kick, or came too late for
-// one.
 fn press_space(event: KeyEvent) {
-  if event.repeat or session.phase == :playing or session.has_just_ended { event.prevent_default() }
+  late_press.guard_space(event)
   if not event.repeat { session.hold_kick(stage.camera) }
 }
 
@@ -81,17 +80,11 @@ view Page() {
       <p class="goals">{progress.tally.goals.with_noun("goal")}</p>
       <Tools/>
     </header>
-    <div
-      class="stage"
-      class.just-ended={session.has_just_ended}
-      on.touchstart={stage.keep_touch_from_result(event)}
-      on.mousedown={stage.keep_click_from_result(event)}
-      on.contextmenu={stage.keep_menu_from_play(event)}
-    >
+    <LatePressGuard>
       <Stage/>
       if session.phase == :playing { <Hud/> }
       <Panel key={session.street_index}/>
-    </div>
+    </LatePressGuard>
     <tooltips.Tooltips/>
   </main>
 }

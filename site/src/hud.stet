@@ -1,4 +1,5 @@
 // What shows over the street during play.
+import ./late_press
 import ./session
 import ./stage
 import ./steering
@@ -17,10 +18,9 @@ pub view Hud() {
   </p>
   <p class="touches">{session.recording.touches().with_noun("touch", "touches")}</p>
   if session.is_demo {
-    // The stage would take a touch here for one that's meant for the ball, and it wouldn't click.
     <button
       class="primary my-turn"
-      on.touchstart={event.stop_propagation()}
+      on.touchstart={late_press.let_touch_click(event)}
       on.click={session.start_over()}
     >
       "Let me try"

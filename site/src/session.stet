@@ -17,9 +17,6 @@ import ./windup { Windup }
 // Time passes at this rate while the child stands over the ball and aims.
 const aiming_pace = 0.3
 
-// For this long after an attempt ends, a press is likely to have been meant for the ball.
-const reaction_seconds = 0.6
-
 // A break is the player's own, and stops the ball too. A cart's pause is part of play. A goal has
 // its diagram as soon as it's over, and a miss has one while it's being studied.
 pub type Phase = ready | playing | on_break | over(Outcome) | studying(Outcome)
@@ -37,9 +34,8 @@ pub live is_demo = @running_demo is not none
 // The part of a tick that's left over from the last frame.
 var ticks_due = 0.0
 
-var seconds_over = 0.0
-pub live has_just_ended = @phase is :over(_) and @seconds_over < reaction_seconds
-pub live is_press_for_ball = @phase == :playing or @has_just_ended
+// How long the phase has been `over`.
+pub var seconds_over = 0.0
 
 pub live has_diagram = @phase is :over(:goal) | :studying(_)
 pub live shown_tick = replay.shown_tick(@recording.last_tick())
@@ -141,7 +137,7 @@ pub fn hold_stop(control: StopControl) {
 pub fn release_stop(control: StopControl) { @next_touch.release_stop(control) }
 
 pub fn pass_time(seconds: F64, camera: Camera) {
-  if @has_just_ended { @seconds_over += seconds }
+  if @phase is :over(_) { @seconds_over += seconds }
   if @has_diagram { replay.pass_time(seconds) }
   if @phase != :playing { return }
   aim(seconds, camera)

@@ -6,6 +6,7 @@ import ./draw/backdrop { Backdrop }
 import ./draw/diagram { draw_diagram }
 import ./draw/pen { Pen, chalk, gold, ink }
 import ./draw/scene
+import ./late_press
 import ./replay
 import ./session
 import ./steering { Stick, stick_radius }
@@ -15,9 +16,6 @@ const main_button = 0
 const right_button = 2
 
 pub var camera = Camera {}
-
-// Some systems open the menu only as the right button is let go, which may be after play has ended.
-var is_next_menu_from_play = false
 
 // The street that's on the backdrop. A reset of the browser's graphics gives its canvas back blank.
 var painted_street: Int? = none
@@ -107,7 +105,7 @@ fn press(event: PointerEvent) {
   match session.phase {
     :playing => if not event.touch { session.hold_kick_with_mouse(@camera) }
     :over(:goal) | :studying(_) => {}
-    :ready | :on_break | :over(_) => if not session.has_just_ended { session.play() }
+    :ready | :on_break | :over(_) => if not late_press.is_late { session.play() }
   }
 }
 
@@ -121,23 +119,6 @@ fn lift_button(event: PointerEvent) {
 fn buttons_down(event: PointerEvent) -> Int {
   browser.event_of(event.handle)?.as<MouseEvent>()?.buttons.count_ones()
     else panic("this isn't a mouse's event")
-}
-
-// Left alone, a touch ends in a click on whatever is under the finger by the time that it's lifted.
-pub fn keep_touch_from_result(event: BasicEvent) {
-  if session.is_press_for_ball { event.prevent_default() }
-}
-
-// style.css keeps a late click from the panel's controls, but it could still take their focus or
-// open the browser's menu.
-pub fn keep_click_from_result(event: PointerEvent) {
-  if session.has_just_ended { event.prevent_default() }
-  if event.button == right_button { @is_next_menu_from_play = session.is_press_for_ball }
-}
-
-pub fn keep_menu_from_play(event: PointerEvent) {
-  if session.is_press_for_ball or @is_next_menu_from_play { event.prevent_default() }
-  @is_next_menu_from_play = false
 }
 
 pub view Stage() {

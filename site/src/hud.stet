@@ -1,7 +1,8 @@
 // What shows over the street during play.
+import ./controls
 import ./late_press
+import ./presses
 import ./session
-import ./stage
 import ./steering
 import ./story { describe_traffic }
 
@@ -36,8 +37,8 @@ view StopButton() {
   <button
     class="stop for-touch"
     class.in-use={steering.is_using_finger}
-    aria-pressed={session.next_touch is :stop(_, _)}
-    on.pointerdown={session.hold_stop(:screen_button(event.id))}
+    aria-pressed={controls.next_touch is :stop(_, _)}
+    on.pointerdown={presses.press_stop_button(event)}
   >
     "Stop"
   </button>
@@ -47,10 +48,10 @@ view KickButton() {
   <button
     class="kick for-touch"
     class.in-use={steering.is_using_finger}
-    aria-pressed={session.next_touch is :held_kick(_)}
-    on.pointerdown={session.hold_kick(stage.camera)}
-    on.pointerup={session.release_kick(stage.camera)}
-    on.pointercancel={session.cancel_press()}
+    aria-pressed={controls.is_aiming}
+    on.pointerdown={presses.hold_kick()}
+    on.pointerup={presses.release_kick()}
+    on.pointercancel={presses.cancel_kick()}
     on.contextmenu={event.prevent_default()}
   >
     "Kick"

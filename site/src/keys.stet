@@ -22,6 +22,9 @@ pub table job_of(place: Str, typed: Str) -> Job? {
   _                           | _          => none
 }
 
+// The job that a key has by its place alone.
+pub fn job_of_place(place: Str) -> Job? { job_of(place, "") }
+
 pub proof fn no_layout_misleads(place: Str, typed: Str, other: Str) {
   spec is_fixed = place is "KeyW" | "KeyA" | "KeyS" | "KeyD" | "KeyX" | "KeyR"
 

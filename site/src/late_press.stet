@@ -9,12 +9,11 @@
 //   The right button             `guard_click` remembers it, and `guard_menu` refuses its menu.
 //
 // The header and the other keys aren't guarded, so they work at once.
+import ./mouse { right_button }
 import ./session
 
 // For this long after an attempt ends, a press is likely to have been meant for the ball.
 const reaction_seconds = 0.6
-
-const right_button = 2
 
 // Whether a press that began now would be late.
 pub live is_late = session.phase is :over(_) and session.seconds_over < reaction_seconds

@@ -1,19 +1,16 @@
 // The canvas, and the loop that moves the game on and paints it.
 import browser
 import ./camera { Camera }
+import ./controls
 import ./draw/aim { draw_aim }
 import ./draw/backdrop { Backdrop }
 import ./draw/diagram { draw_diagram }
 import ./draw/pen { Pen, chalk, gold, ink }
 import ./draw/scene
-import ./late_press
 import ./replay
 import ./session
 import ./steering { Stick, stick_radius }
 import ./vector { Vector, in_cm }
-
-const main_button = 0
-const right_button = 2
 
 pub var camera = Camera {}
 
@@ -60,7 +57,7 @@ fn draw_street(pen: Pen, backdrop: Backdrop) {
   backdrop.draw(pen)
   scene.draw_game(pen, session.game, session.recording, session.street.lanes)
   if session.phase == :ready { scene.draw_names(pen, session.game) }
-  if session.next_touch is :held_kick(windup) { draw_aim(pen, session.game, windup) }
+  if controls.next_touch is :held_kick(windup) { draw_aim(pen, session.game, windup) }
   if steering.stick is some(stick) { draw_stick(pen, stick) }
 }
 
@@ -97,49 +94,13 @@ fn fit_to_screen(canvas: HTMLCanvasElement) -> Vector {
   screen
 }
 
-fn press(event: PointerEvent) {
-  event.stop_propagation()  // Or the page would take this for a press that's off the street.
-  if event.button == right_button { session.hold_stop(:right_button) }
-  if event.button != main_button { return }
-  steering.press_pointer(event)
-  match session.phase {
-    :playing => if not event.touch { session.hold_kick_with_mouse(@camera) }
-    :over(:goal) | :studying(_) => {}
-    :ready | :on_break | :over(_) => if not late_press.is_late { session.play() }
-  }
-}
-
-fn lift_button(event: PointerEvent) {
-  if event.button == main_button { session.release_kick(@camera) }
-  if event.button == right_button { session.release_stop(:right_button) }
-}
-
-// A mouse has a pointerdown only for its first button, and a pointerup only for its last. This
-// tells which of its own events are for the others.
-fn buttons_down(event: PointerEvent) -> Int {
-  browser.event_of(event.handle)?.as<MouseEvent>()?.buttons.count_ones()
-    else panic("this isn't a mouse's event")
-}
-
-pub view Stage() {
+pub view Stage(...canvas) {
   <canvas
     id="street"
     tabindex="-1"
     role="img"
     aria-label="The street"
     on.mount={await animate(element)}
-    on.pointerdown={press(event)}
-    on.pointermove={steering.move_pointer(event)}
-    on.pointerup={
-      steering.lift_pointer(event)
-      if not event.touch { lift_button(event) }
-    }
-    on.pointercancel={
-      steering.lift_pointer(event)
-      session.cancel_press()
-      if not event.touch { session.release_stop(:right_button) }
-    }
-    on.mousedown={if buttons_down(event) > 1 { press(event) }}
-    on.mouseup={if buttons_down(event) > 0 { lift_button(event) }}
+    ...
   ></canvas>
 }

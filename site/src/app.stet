@@ -27,7 +27,7 @@ view Page() {
     class="game light"
     on.keydown={presses.press_key(event)}
     on.keyup={presses.release_key(event)}
-    on.pointerdown={steering.choose_pointer(event)}
+    on.pointerdown={steering.press_off_street(event)}
     on.pointerup={presses.release_stop_button(event)}
     on.pointercancel={presses.release_stop_button(event)}
   >

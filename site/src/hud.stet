@@ -49,7 +49,7 @@ view KickButton() {
     class="kick for-touch"
     class.in-use={steering.is_using_finger}
     aria-pressed={controls.is_aiming}
-    on.pointerdown={presses.hold_kick()}
+    on.pointerdown={presses.hold_kick(:space_or_button)}
     on.pointerup={presses.release_kick()}
     on.pointercancel={presses.cancel_kick()}
     on.contextmenu={event.prevent_default()}

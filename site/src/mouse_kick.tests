@@ -135,6 +135,19 @@ test "after a mouse kick, the mouse leads again if the key was let go meanwhile"
   expect touches(tab) is not "0 touches" | "1 touch"
 }
 
+// The mouse is behind the child, and would lead them away from the ball.
+test "a key that's held keeps the steering when a mouse kick is dropped" {
+  set_time_limit(120s)
+  tab = open_sized(1280, 720)
+  point_at(stand_at_kickoff(tab), Vector(20.0, 500.0))
+  tab.key_down("d")
+  tab.pointer_down()
+  tab.press("x")
+  tab.pointer_up()
+  wait(1s)
+  expect touches(tab) == "3 touches"
+}
+
 test "a kick that's held with Space goes the way of the keys, wherever the mouse is" {
   set_time_limit(120s)
   tab = open_sized(1280, 720)

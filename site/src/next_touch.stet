@@ -10,13 +10,14 @@ import ./windup { Windup }
 // A tap of Stop is given up if no foot meets the ball in this many ticks of play.
 const stop_patience = 2 * ticks_per_second
 
+pub type KickControl = space_or_button | mouse
 pub type StopControl = key(place: Text) | right_button | screen_button(pointer: Int)
 
 // A stop lasts while it's held or has ticks left. It can stay on after the ball has been stopped,
 // since a ball at rest is never stopped again.
 pub type NextTouch =
   | dribble
-  | held_kick(Windup)
+  | held_kick(windup: Windup, held_by: KickControl)
   | released_kick(velocity: Point, ticks_left: Int)
   | stop(held_by: Set<StopControl>, ticks_left: Int)
 
@@ -24,23 +25,25 @@ pub type NextTouch =
 pub type Interruption = canceled_press | break_taken | attempt_over
 
 table is_dropped(next: NextTouch, interruption: Interruption) -> Bool {
-  _             | :attempt_over => true
-  :held_kick(_) | _             => true
-  :stop(_, _)   | :break_taken  => true
-  _             | _             => false
+  _                | :attempt_over => true
+  :held_kick(_, _) | _             => true
+  :stop(_, _)      | :break_taken  => true
+  _                | _             => false
 }
 
 pub fn NextTouch.interrupt(edit self, interruption: Interruption) {
   if is_dropped(self, interruption) { self = :dribble }
 }
 
-// This drops a stop, or a kick that's been let go.
-pub fn NextTouch.hold_kick(edit self, angle: F64) {
-  if self is not :held_kick(_) { self = :held_kick(Windup { angle }) }
+// This drops a stop, or a kick that's been let go. A kick that's already held goes on, and the
+// mouse takes it over.
+pub fn NextTouch.hold_kick(edit self, control: KickControl, angle: F64) {
+  if self is not :held_kick(_, _) { self = :held_kick(Windup { angle }, control) }
+  if edit self is :held_kick(_, held_by) and control == :mouse { held_by = :mouse }
 }
 
 pub fn NextTouch.release_kick(edit self) {
-  if self is :held_kick(windup) { self = :released_kick(windup.velocity(), kick_patience) }
+  if self is :held_kick(windup, _) { self = :released_kick(windup.velocity(), kick_patience) }
 }
 
 // This drops any kick.
@@ -77,7 +80,7 @@ fn NextTouch.drop_if_used_up(edit self) {
 pub fn NextTouch.intent(self) -> Intent? {
   match self {
     :dribble => none
-    :held_kick(_) => :line_up
+    :held_kick(_, _) => :line_up
     :released_kick(velocity, _) => :kick(velocity)
     :stop(_, _) => :stop
   }

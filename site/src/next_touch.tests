@@ -1,7 +1,7 @@
 const x_key = StopControl.key("KeyX")
 const resting = Ball { position: Point.from_cm(500, 500) }
 const rolling = Ball { ..resting, velocity: Point { x: 5000 } }
-const held_kick = NextTouch.held_kick(Windup { angle: 0.0 })
+const held_kick = NextTouch.held_kick(Windup { angle: 0.0 }, :space_or_button)
 
 fn let_go_kick() -> NextTouch {
   var kick = held_kick

@@ -4,7 +4,7 @@ import ./controls
 import ./keys { Job, job_of, job_of_place }
 import ./late_press
 import ./mouse { main_button, right_button }
-import ./next_touch { StopControl }
+import ./next_touch { KickControl, StopControl }
 import ./session
 import ./stage { Stage }
 import ./steering
@@ -20,7 +20,7 @@ pub fn press_key(event: KeyEvent) {
     :sprint => steering.hold_key(event.code, job)
     :kick => {
       late_press.guard_space(event)
-      if not event.repeat { hold_kick() }
+      if not event.repeat { hold_kick(:space_or_button) }
     }
     :stop => if not event.repeat { hold_stop(:key(event.code)) }
     :start_over => session.start_over()
@@ -81,11 +81,10 @@ fn press_street(event: PointerEvent) {
   event.stop_propagation()  // Or the page would take this for a press that's off the street.
   if event.button == right_button { hold_stop(:right_button) }
   if event.button != main_button { return }
-  steering.press_pointer(event)
+  is_kick = session.is_player_in_control and not event.touch
+  steering.press_on_street(event, is_kick)
   match session.phase {
-    :playing => if not event.touch and session.is_player_in_control {
-      controls.hold_kick_with_mouse(stage.camera, session.game)
-    }
+    :playing => if is_kick { hold_kick(:mouse) }
     :over(:goal) | :studying(_) => {}
     :ready | :on_break | :over(_) => if not late_press.is_late { session.play() }
   }
@@ -98,8 +97,8 @@ fn release_mouse_button(event: PointerEvent) {
 
 // A kick or a stop, whichever control asks for it.
 
-pub fn hold_kick() {
-  if session.is_player_in_control { controls.hold_kick(stage.camera, session.game) }
+pub fn hold_kick(control: KickControl) {
+  if session.is_player_in_control { controls.hold_kick(control, stage.camera, session.game) }
 }
 
 pub fn release_kick() { controls.release_kick(stage.camera, session.game) }

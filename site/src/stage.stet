@@ -57,7 +57,7 @@ fn draw_street(pen: Pen, backdrop: Backdrop) {
   backdrop.draw(pen)
   scene.draw_game(pen, session.game, session.recording, session.street.lanes)
   if session.phase == :ready { scene.draw_names(pen, session.game) }
-  if controls.next_touch is :held_kick(windup) { draw_aim(pen, session.game, windup) }
+  if controls.next_touch is :held_kick(windup, _) { draw_aim(pen, session.game, windup) }
   if steering.stick is some(stick) { draw_stick(pen, stick) }
 }
 

@@ -1,6 +1,8 @@
 // Turns the keys, the mouse or a finger into a direction to run in.
 import ./camera { Camera }
 import ./keys { Job }
+import ./mouse { Device, MouseRole, Press, device_after, mouse_role }
+import ./next_touch { KickControl }
 import ./rules/player { jog_speed, sprint_speed }
 import ./vector { Vector }
 
@@ -19,17 +21,20 @@ pub data Stick { finger: Int, origin: Vector, tip: Vector }
 var held_keys = Map<Text, Job>()
 pub var stick: Stick? = none
 
-// Where the mouse last was on the street. It steers only while that's up to date.
-var mouse = Vector {}
+// Where the mouse last was on the street.
+var mouse_pixel = Vector {}
 var is_mouse_up_to_date = false
-
-// What was last pressed. Once a key has steered, a nudge of the mouse is ignored until it's
-// clicked.
-type Device = keys | mouse | finger
 
 var device = Device.mouse
 pub live is_using_finger = @device == :finger
-pub live is_mouse_steering = @device != :keys and @is_mouse_up_to_date
+
+pub fn role_of_mouse(kick: KickControl?) -> MouseRole {
+  mouse_role(kick, @device, @is_mouse_up_to_date)
+}
+
+pub fn choose_device(press: Press) {
+  @device = device_after(press, @held_keys.any((_, job) => direction_of(job) is not none))
+}
 
 table direction_of(job: Job) -> Vector? {
   :left  => Vector(-1.0, 0.0)
@@ -41,19 +46,18 @@ table direction_of(job: Job) -> Vector? {
 
 pub fn hold_key(code: Str, job: Job) {
   @held_keys[code] = job
-  if direction_of(job) is not none { @device = :keys }
+  if direction_of(job) is not none { choose_device(:direction_key) }
 }
 
 pub fn release_key(code: Str) { @held_keys.swap_remove(code) }
 
-// A press anywhere on the page chooses that pointer. Its old place on the street is out of date.
-pub fn choose_pointer(event: PointerEvent) {
-  @device = if event.touch { :finger } else { :mouse }
+pub fn press_off_street(event: PointerEvent) {
+  choose_device(if event.touch { :touch } else { :click })
   @is_mouse_up_to_date = false
 }
 
-pub fn press_pointer(event: PointerEvent) {
-  choose_pointer(event)
+pub fn press_on_street(event: PointerEvent, is_kick: Bool) {
+  choose_device(if event.touch { :touch } else if is_kick { :mouse_kick } else { :click })
   pixel = Vector(event.x, event.y)
   if event.touch and @stick is none {
     @stick = Stick { finger: event.id, origin: pixel, tip: pixel }
@@ -65,7 +69,7 @@ pub fn press_pointer(event: PointerEvent) {
 pub fn move_pointer(event: PointerEvent) {
   pixel = Vector(event.x, event.y)
   @is_mouse_up_to_date = not event.touch
-  if not event.touch { @mouse = pixel }
+  if not event.touch { @mouse_pixel = pixel }
   if edit @stick is some(held) and held.finger == event.id { held.tip = pixel }
 }
 
@@ -79,12 +83,9 @@ pub fn release_all() {
   @stick = none
 }
 
-// Says who steers after a kick with the mouse, whether or not the keys that are down repeat.
-pub fn prefer_held_keys() {
-  @device = if @held_keys.any((_, job) => direction_of(job) is not none) { :keys } else { :mouse }
+pub fn toward_mouse(camera: Camera, place: Vector) -> Vector {
+  camera.to_street(@mouse_pixel) - place
 }
-
-pub fn toward_mouse(camera: Camera, place: Vector) -> Vector { camera.to_street(@mouse) - place }
 
 // Which way a child at `place` is being steered. Its length is 0 to stand and 1 to sprint.
 pub fn heading(camera: Camera, place: Vector) -> Vector {
@@ -93,7 +94,7 @@ pub fn heading(camera: Camera, place: Vector) -> Vector {
     return slide.with_length(if slide.length() < 0.1 { 0.0 } else { min(slide.length(), 1.0) })
   }
 
-  if @is_mouse_steering {
+  if role_of_mouse(kick: none) == :steers {
     gap = toward_mouse(camera, place)
     effort = (gap.length() - mouse_dead_zone) / (mouse_sprint_distance - mouse_dead_zone)
     return gap.with_length(effort.clamp(0.0, 1.0).sqrt())

@@ -7,7 +7,7 @@ import ./vector { Vector }
 const seconds_to_full_weight = 1.2
 const radians_per_second = 1.5
 
-pub data Windup { angle: F64, seconds: F64 = 0.0, is_held_by_mouse: Bool = false }
+pub data Windup { angle: F64, seconds: F64 = 0.0 }
 
 // It swings from 0 to 1 and back, so a weight that was missed comes round again.
 pub fn Windup.weight(self) -> F64 {

@@ -38,7 +38,7 @@ pub view DiagramPanel(outcome: Outcome) {
       } else if outcome is :goal and not session.is_practice {
         <WaysOn/>
       } else {
-        <button class="primary" autofocus on.click={session.play()}>
+        <button class="primary" autofocus on.click={session.try_again()}>
           {retry_label(session.is_practice)}
         </button>
       }
@@ -56,12 +56,12 @@ view WaysOn() {
   <button class="primary" autofocus on.click={session.choose_street(next)}>
     if next == 0 { "Back to the first street" } else { "Next street" }
   </button>
-  <button on.click={session.play()}>"Play again"</button>
+  <button on.click={session.kick_off()}>"Play again"</button>
 }
 
 view Scrubber() {
   <div class="scrubber">
-    <button class="ghost replay" aria-label="Replay" on.click={replay.rewind()}>
+    <button class="ghost replay" aria-label="Replay" on.click={replay.watch_again()}>
       <Icon name={icons.play}/>
       <span>"Replay"</span>
     </button>

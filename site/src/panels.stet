@@ -11,16 +11,23 @@ const wide_tip = "The whole ball has to cross between the two yellow crates."
 pub view Panel() {
   match session.phase {
     :playing => {}
-    :ready => <Prompt title={session.street.name} detail={session.street.tip} button="Kick off"/>
+    :ready => <Prompt
+      title={session.street.name}
+      detail={session.street.tip}
+      button="Kick off"
+      on.go={session.kick_off()}
+    />
     :on_break if session.is_at_practice_start => <Prompt
       title="Ready to play on"
       detail={describe_state(session.game, session.recording)}
       button="Carry on"
+      on.go={session.carry_on()}
     />
     :on_break => <Prompt
       title="Taking a break"
       detail="This time even the ball waits."
       button="Carry on"
+      on.go={session.carry_on()}
     />
     :over(:goal) => <DiagramPanel outcome={:goal}/>
     :studying(miss) => <DiagramPanel outcome={miss}/>
@@ -28,17 +35,18 @@ pub view Panel() {
       title={headline(miss, session.game, session.recording, session.is_demo)}
       detail={if miss is :wide { wide_tip } else { session.street.tip }}
       button={retry_label(session.is_practice)}
+      on.go={session.try_again()}
     />
   }
 }
 
-view Prompt(title: Str, detail: Str, button: Str) {
+view Prompt(title: Str, detail: Str, button: Str, on.go) {
   <section class="panel prompt">
     <div>
       <h2>{title}</h2>
       <p>{detail}</p>
       <div class="row">
-        <button class="primary" autofocus on.click={session.play()}>{button}</button>
+        <button class="primary" autofocus on.click={on.go()}>{button}</button>
         if session.phase is :over(_) {
           <button on.click={session.study_miss()}>"See what happened"</button>
         }

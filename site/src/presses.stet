@@ -31,7 +31,12 @@ pub fn press_key(event: KeyEvent) {
 // A key that's still down from the last attempt repeats, and mustn't start the next one.
 fn press_direction(event: KeyEvent, job: Job) {
   steering.hold_key(event.code, job)
-  if not event.repeat and session.phase is :ready | :on_break { session.play() }
+  if event.repeat { return }
+  match session.phase {
+    :ready => session.kick_off()
+    :on_break => session.carry_on()
+    :playing | :over(_) | :studying(_) => {}
+  }
 }
 
 // This goes by the place alone, since what a key types can change while it's down.
@@ -84,9 +89,11 @@ fn press_street(event: PointerEvent) {
   is_kick = session.is_player_in_control and not event.touch
   steering.press_on_street(event, is_kick)
   match session.phase {
+    :ready => session.kick_off()
+    :on_break => session.carry_on()
     :playing => if is_kick { hold_kick(:mouse) }
     :over(:goal) | :studying(_) => {}
-    :ready | :on_break | :over(_) => if not late_press.is_late { session.play() }
+    :over(_) => if not late_press.is_late { session.try_again() }
   }
 }
 

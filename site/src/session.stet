@@ -55,11 +55,11 @@ pub fn choose_street(index: Int) {
 
 // From the diagram's moment. At its very end the game is over, so that retries the last touch.
 pub fn play_on() {
-  practice_from(if @is_ending_shown { @recording.retry_tick() } else { @shown_tick })
+  wait_to_practice(if @is_ending_shown { @recording.retry_tick() } else { @shown_tick })
 }
 
-fn practice_from(tick: Int) {
-  @recording.rewind(edit @game, tick)
+fn wait_to_practice(tick: Int) {
+  @recording.begin_practice(edit @game, tick)
   wait_for_player(:on_break)
 }
 
@@ -73,20 +73,23 @@ fn wait_for_player(waiting: Phase) {
 
 pub fn start_over() { choose_street(@street_index) }
 
-// Carries on after a break, goes back to where practice began, or else starts the street afresh.
-pub fn play() {
-  if @phase != :on_break {
-    if @recording.practice_from is some(tick) { return practice_from(tick) }
-    start_over()
-  }
+pub fn kick_off() {
+  start_over()
+  carry_on()
+}
 
+pub fn carry_on() {
   @phase = :playing
   Window.focus("street")
 }
 
+// Practice goes back to where it began, and any other attempt to the kickoff.
+pub fn try_again() {
+  if @recording.practice_from is some(tick) { wait_to_practice(tick) } else { kick_off() }
+}
+
 pub fn show_demo() {
-  start_over()
-  play()
+  kick_off()
   @running_demo = Demo { moves: @street.solution }
 }
 

@@ -14,7 +14,7 @@ pub type Happening = touch(number: Int) | bounce(Surface) | pause(Pause)
 pub data Mark { tick: Int, what: Happening }
 
 // A frame is the whole game. There's one for the start of every tick, and one for the end. The
-// marks are in order. `practice_from` is the tick that the recording was last rewound to.
+// marks are in order. `practice_from` is the tick at which practice last began.
 pub type Recording {
   pub readonly frames: List<Game>,
   pub readonly marks: List<Mark> = [],
@@ -75,8 +75,8 @@ fn Recording.extend_pause(edit self, game: Game) {
   @marks.push(Mark { tick: game.tick, what: :pause(pause) })
 }
 
-// Puts the game back at the start of an earlier tick, and drops all that came after, for practice.
-pub fn Recording.rewind(edit self, edit game: Game, tick: Int) {
+// Puts the game back at the start of an earlier tick, and drops all that came after.
+pub fn Recording.begin_practice(edit self, edit game: Game, tick: Int) {
   require 0 <= tick < @last_tick()
 
   claim identical(game, (old @frames)[tick]) and @frames == (old @frames)[..tick + 1]

@@ -49,7 +49,7 @@ fn play_all(edit recording: Recording, edit game: Game, intents: [Intent]) {
   for intent in intents { _ = recording.play(edit game, intent) }
 }
 
-// The model never rewinds. It plays the kept moves and the new ones from the kickoff.
+// The model never goes back. It plays the kept moves and the new ones from the kickoff.
 test "practice is just what playing the same moves from the kickoff would have been" (
   rounds: List<(u8, List<(u8, Urge)>)>,
 ) {
@@ -64,7 +64,7 @@ test "practice is just what playing the same moves from the kickoff would have b
     expect recording.frames == model.frames and recording.marks == model.marks
 
     tick = recording.last_tick() * Int(share) / 256
-    recording.rewind(edit game, tick)
+    recording.begin_practice(edit game, tick)
     kept.truncate(tick)
     (then, so_far) = record(layout, kept.map(intent => (1, intent)))
     expect game == then and recording.frames == so_far.frames and recording.marks == so_far.marks
@@ -80,7 +80,7 @@ test "from every moment of an attempt, the same moves give the same ending" {
   expect ended.outcome is not none and whole.pauses().size >= 2 and not whole.bounces().is_empty()
   for tick in 0..whole.last_tick() {
     var game = copy ended, recording = copy whole
-    recording.rewind(edit game, tick)
+    recording.begin_practice(edit game, tick)
     play_all(edit recording, edit game, intents[tick..])
     expect game == ended and recording.marks == whole.marks and recording.is_practice()
   }

@@ -52,6 +52,24 @@ test "the label of a bounce, a miss or a stop is wholly on the screen, in each c
   ] {
     expect is_legible(bounce_label(overview(room), :wall, in_cm(place)), room)
     expect is_legible(miss_label(overview(room), "Mabel", in_cm(place)), room)
-    expect is_legible(Label { text: "10", center: pin_head(overview(room), in_cm(place)) }, room)
+    expect is_legible(
+      Label { text: "10", center: beside(overview(room), :stop, in_cm(place)) },
+      room,
+    )
   }
+}
+
+// At this scale a letter is 40 cm high.
+test "a label goes by the side of the street that its place is on, even on the middle line" {
+  (y, is_upright, bounce, stop, miss) = each(
+    (499.0, false, 431.0, 431.0, 619.0),
+    (500.0, false, 500.0, 568.0, 380.0),
+    (501.0, false, 569.0, 569.0, 381.0),
+    (499.0, true, 395.0, 431.0, 659.0),
+    (501.0, true, 605.0, 569.0, 341.0),
+  )
+  (camera, place) = (Camera { is_upright }, Vector(900.0, y))
+  expect bounce_label(camera, :wall, place).center == Vector(900.0, bounce)
+  expect beside(camera, :stop, place) == Vector(900.0, stop)
+  expect miss_label(camera, "Dot", place).center == Vector(900.0, miss)
 }

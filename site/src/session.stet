@@ -130,9 +130,9 @@ fn intent(camera: Camera) -> Intent {
 fn play_tick(wanted: Intent) {
   was_paused = @game.is_paused()
   events = @recording.play(edit @game, wanted)
+  if events.outcome is some(outcome) { return finish(outcome) }
   controls.count_tick(@game.ball, events.is_touch, was_paused)
   if edit @running_demo is some(shown) { shown.count_tick(events.is_touch) }
-  if events.outcome is some(outcome) { finish(outcome) }
 }
 
 fn finish(outcome: Outcome) {
